@@ -1,0 +1,82 @@
+// The oxen, and where each of them stands.
+import random { Rng }
+
+pub const ring_size = 12
+pub const resting_size = 6
+pub const herd_size = ring_size + resting_size
+
+// Each ox wears the first letter of its name.
+pub table Ox | title: Str | letter: u8 {
+  anouk      | "Anouk"    | 'A'
+  astrid     | "Astrid"   | 'A'
+  dagny      | "Dagny"    | 'D'
+  ebba       | "Ebba"     | 'E'
+  einar      | "Einar"    | 'E'
+  elka       | "Elka"     | 'E'
+  gudrun     | "Gudrun"   | 'G'
+  hilda      | "Hilda"    | 'H'
+  ivalu      | "Ivalu"    | 'I'
+  leif       | "Leif"     | 'L'
+  malik      | "Malik"    | 'M'
+  nuka       | "Nuka"     | 'N'
+  olaf       | "Olaf"     | 'O'
+  pipaluk    | "Pipaluk"  | 'P'
+  runa       | "Runa"     | 'R'
+  sila       | "Sila"     | 'S'
+  tora       | "Tora"     | 'T'
+  tuuli      | "Tuuli"    | 'T'
+}
+
+// A place in the ring, counted clockwise from the top.
+pub type Place = Int where 0 <= it < ring_size
+
+pub data Swap { first: Place, second: Place }
+
+// The ring comes first in `oxen`. The rest are inside it, in the order that they'll step out.
+pub type Herd { pub readonly oxen: List<Ox> }
+  // No ox is ever duplicated or lost.
+  claim @oxen.size == herd_size
+  claim every ox in Ox.all { @oxen.count(other => other == ox) == 1 }
+
+// Returns none unless the list has every ox exactly once.
+pub fn Herd.of(oxen: List<Ox>) -> Herd? {
+  if oxen.size != herd_size { return none }
+  if not Ox.all.all(ox => oxen.count(other => other == ox) == 1) { return none }
+  Herd { oxen }
+}
+
+pub fn Herd.shuffled(edit rng: Rng) -> Herd {
+  var oxen: List<Ox> = Ox.all
+  rng.shuffle(edit oxen)
+  Herd { oxen }
+}
+
+// The letters in the ring, clockwise from the top.
+pub fn Herd.letters(self) -> List<u8> {
+  claim result.size == ring_size
+  claim every place in 0..ring_size { result[place] == @oxen[place].letter }
+
+  @oxen[..ring_size].map(ox => ox.letter)
+}
+
+pub fn Herd.resting(self) -> [Ox] { @oxen[ring_size..] }
+
+pub fn Herd.swap(edit self, swap: Swap) {
+  claim @oxen[swap.first] == old @oxen[swap.second] and @oxen[swap.second] == old @oxen[swap.first]
+  claim every at in 0..herd_size {
+    at == swap.first or at == swap.second or @oxen[at] == old @oxen[at]
+  }
+
+  @oxen.swap(swap.first, swap.second)
+}
+
+// The ox at this place goes to the back of the line inside, and the one at its front steps out.
+pub fn Herd.relieve(edit self, place: Place) {
+  claim @oxen[place] == old @oxen[ring_size] and @oxen[herd_size - 1] == old @oxen[place]
+  claim every at in 0..ring_size { at == place or @oxen[at] == old @oxen[at] }
+  claim every at in ring_size..herd_size - 1 { @oxen[at] == old @oxen[at + 1] }
+
+  @oxen.swap(place, ring_size)
+  tired = @oxen.remove(ring_size)
+  @oxen.push(tired)
+}
