@@ -1,0 +1,28 @@
+import random
+import ./herd { Herd }
+import ./words { listed }
+
+fn words_in(ring: Str) -> List<Text> { readings(listed, ring.bytes).map(it => it.word) }
+
+test "overlapping words add up" {
+  expect words_in("STAREDGHMPLN") == ["STAR", "STARE", "STARED", "TAR", "ARE", "RED"]
+  expect strengths(listed, "STAREDGHMPLN".bytes) == [3, 4, 5, 4, 2, 0, 0, 0, 0, 0, 0, 0]
+}
+
+test "a word can wrap around the top of the ring" {
+  expect strengths(listed, "REDGHMPLNSTA".bytes) == [4, 2, 0, 0, 0, 0, 0, 0, 0, 3, 4, 5]
+}
+
+test "a word doesn't count counterclockwise" {
+  expect words_in("HOTNRLMPDGST") == ["HOT"]
+  expect words_in("TOHNRLMPDGST").is_empty()
+}
+
+test "a join's strength is the number of readings shown across it" (seed: u16) {
+  var rng = random.new(seed)
+  letters = Herd.shuffled(edit rng).letters()
+  shown = readings(listed, letters)
+  for join, strength in strengths(listed, letters) {
+    expect strength == shown.count(it => it.crosses(join))
+  }
+}

@@ -1,0 +1,15 @@
+import ./herd { Ox, ring_size }
+
+test "the list is in order, so no word is in it twice" {
+  expect listed.size > 3000
+  for at in 1..listed.size { expect listed[at - 1] < listed[at] }
+}
+
+test "every word has three letters or more, and can be spelled in the ring" {
+  for word in listed {
+    expect 3 <= word.size < ring_size
+    for letter in word.bytes {
+      expect word.bytes.count(it => it == letter) <= Ox.all.count(ox => ox.letter == letter)
+    }
+  }
+}
