@@ -80,3 +80,30 @@ pub fn Herd.relieve(edit self, place: Place) {
   tired = @oxen.remove(ring_size)
   @oxen.push(tired)
 }
+
+// The herd once the oxen at these places have been relieved, in this order.
+pub fn Herd.after_rest(self, places: [Place]) -> Herd {
+  proved require places.size <= resting_size
+  proved require every later in 0..places.size {
+    every at in 0..later { places[at] != places[later] }
+  }
+
+  claim every at, place in places {
+    result.oxen[herd_size - places.size + at] == @oxen[place]
+      and result.oxen[place] == @oxen[ring_size + at]
+  }
+
+  claim every place in 0..ring_size { places.has(place) or result.oxen[place] == @oxen[place] }
+
+  var rested = self
+  for done, tired in places {
+    invariant every at in 0..done { rested.oxen[herd_size - done + at] == @oxen[places[at]] }
+    invariant every at in 0..done { rested.oxen[places[at]] == @oxen[ring_size + at] }
+    invariant every at in ring_size..herd_size - done { rested.oxen[at] == @oxen[at + done] }
+    invariant every at in 0..ring_size { places[..done].has(at) or rested.oxen[at] == @oxen[at] }
+
+    rested.relieve(tired)
+  }
+
+  rested
+}

@@ -1,0 +1,150 @@
+// One wave: the wolves gather, the player swaps oxen, and the wolves charge.
+import ./herd { Herd, Place, Swap, herd_size, resting_size, ring_size }
+import ./wall { Join, next_place }
+import ./words
+
+pub const max_swaps = 2
+
+// A pack tires at most two oxen, so with this many there's always a fresh ox for each tired one.
+pub const max_packs = resting_size / 2
+
+pub data Pack { key join: Join, wolves: Int }
+
+// The packs that a wave should have, and swaps that would hold them all.
+pub data Plan { packs: List<Pack> = [], answer: List<Swap> = [] }
+
+pub fn wall_of(herd: Herd) -> List<Int> {
+  claim result.size == ring_size
+  claim every join in 0..ring_size {
+    result[join] == words.listed.count(word => wall.spans(word, herd.letters(), join))
+  }
+
+  wall.strengths(words.listed, herd.letters())
+}
+
+pub fn Pack.is_held_by(self, strength: Int) -> Bool { strength >= @wolves }
+
+// A pack attacks the oxen on both sides of its join.
+pub fn Pack.hits(self, place: Place) -> Bool { place == @join or place == (@join + 1) % ring_size }
+
+// No join that the wolves leave alone is weaker than one that they chose.
+fn are_at_weakest(packs: [Pack], herd: Herd) -> Bool {
+  strengths = wall_of(herd)
+  every join in 0..ring_size {
+    packs.any(pack => pack.join == join)
+      or packs.all(pack => strengths[pack.join] <= strengths[join])
+  }
+}
+
+fn are_all_held(packs: [Pack], herd: Herd) -> Bool {
+  strengths = wall_of(herd)
+  packs.all(pack => pack.is_held_by(strengths[pack.join]))
+}
+
+fn are_well_formed(packs: [Pack]) -> Bool {
+  packs.size <= max_packs
+    and packs.all(pack => pack.wolves >= 1)
+    and every at in 1..packs.size { packs[at - 1].join < packs[at].join }
+}
+
+pub fn after_swaps(opening: Herd, swaps: [Swap]) -> Herd {
+  var moved = opening
+  for swap in swaps { moved.swap(swap) }
+  moved
+}
+
+// `opening` is the herd as the wolves found it, before the player moved.
+pub type Wave {
+  pub readonly opening: Herd,
+  pub readonly packs: List<Pack>,
+  pub readonly answer: List<Swap>,
+  pub readonly swaps: List<Swap> = [],
+}
+  claim are_well_formed(@packs)
+  claim are_at_weakest(@packs, @opening)
+  claim @swaps.size <= max_swaps
+  // The player is never given a wave that can't be held.
+  claim @answer.size <= max_swaps and are_all_held(@packs, after_swaps(@opening, @answer))
+
+// Returns none if the plan breaks a rule, so the search that makes plans needs no proof.
+pub fn Wave.of(opening: Herd, plan: Plan) -> Wave? {
+  claim if result is some(wave) {
+    identical(wave.opening, opening) and wave.packs == plan.packs and wave.swaps.is_empty()
+  }
+
+  if not are_well_formed(plan.packs) or not are_at_weakest(plan.packs, opening) { return none }
+  if plan.answer.size > max_swaps { return none }
+  if not are_all_held(plan.packs, after_swaps(opening, plan.answer)) { return none }
+  Wave { opening, packs: plan.packs, answer: plan.answer }
+}
+
+// The herd as it stands now.
+pub fn Wave.herd(self) -> Herd { after_swaps(@opening, @swaps) }
+
+pub fn Wave.swaps_left(self) -> Int { max_swaps - @swaps.size }
+
+pub fn Wave.swap(edit self, swap: Swap) {
+  claim identical(@packs, old @packs) and identical(@opening, old @opening)
+  claim if old @swaps.size < max_swaps and swap.first != swap.second {
+    @swaps == old @swaps + [swap]
+  } else {
+    @swaps == old @swaps
+  }
+
+  if @swaps_left() > 0 and swap.first != swap.second { @swaps.push(swap) }
+}
+
+pub fn Wave.undo(edit self) { _ = @swaps.pop() }
+
+pub fn Wave.play_answer(edit self) { @swaps = @answer }
+
+// The packs that the ring would turn back if they charged now.
+pub fn Wave.held(self) -> List<Pack> {
+  claim result == @packs.filter(pack => wall_of(@herd())[pack.join] >= pack.wolves)
+
+  strengths = wall_of(@herd())
+  @packs.filter(pack => pack.is_held_by(strengths[pack.join]))
+}
+
+// The places on either side of a join that holds. An ox between two such joins is listed once.
+pub fn Wave.tired(self) -> List<Place> {
+  claim result.size <= resting_size
+  claim every later in 0..result.size {
+    every at in 0..later { result[at] != result[later] }
+  }
+
+  claim every place in 0..ring_size { result.has(place) == @held().any(pack => pack.hits(place)) }
+
+  held = @held()
+  var places = List<Place>()
+  for done, pack in held {
+    invariant places.size <= 2 * done
+    invariant every later in 0..places.size {
+      every at in 0..later { places[at] != places[later] }
+    }
+
+    invariant every place in 0..ring_size {
+      places.has(place) == held[..done].any(it => it.hits(place))
+    }
+
+    if not places.has(pack.join) { places.push(pack.join) }
+    if not places.has(next_place(pack.join)) { places.push(next_place(pack.join)) }
+  }
+
+  places
+}
+
+// The herd once the oxen that withstood the charge have gone inside.
+pub fn Wave.rested(self) -> Herd {
+  // The tired oxen join the back of the line, and those at its front take their places.
+  claim every at, place in @tired() {
+    result.oxen[herd_size - @tired().size + at] == @herd().oxen[place]
+      and result.oxen[place] == @herd().oxen[ring_size + at]
+  }
+
+  claim every place in 0..ring_size {
+    @tired().has(place) or result.oxen[place] == @herd().oxen[place]
+  }
+
+  @herd().after_rest(@tired())
+}

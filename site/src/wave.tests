@@ -1,0 +1,44 @@
+import ./helpers { herd_of, spell }
+
+// Joins 0 to 2 have no words here. The answer makes STARED, which gives them 3, 4 and 5.
+const bare = "GTNREDSHMPLA OEEIAT"
+const answer: List<Swap> = [Swap { first: 0, second: 6 }, Swap { first: 2, second: 11 }]
+
+fn wave_at(joins: [Join], wolves: Int = 1) -> Wave {
+  plan = Plan { packs: joins.map(join => Pack { join, wolves }), answer }
+  Wave.of(herd_of(bare), plan) else panic("the plan is unfair")
+}
+
+test "there are two swaps, and undo gives one back" {
+  var wave = wave_at([0])
+  wave.swap(Swap { first: 4, second: 4 })
+  expect wave.swaps_left() == 2
+  for second in 1..=3 { wave.swap(Swap { first: 0, second }) }
+  expect spell(wave.herd()) == "NGTREDSHMPLA OEEIAT"
+  wave.undo()
+  expect spell(wave.herd()) == "TGNREDSHMPLA OEEIAT" and wave.swaps_left() == 1
+}
+
+test "a join holds as many wolves as it has words" {
+  var wave = wave_at([0], wolves: 3)
+  expect wave.held().is_empty()
+  wave.play_answer()
+  expect wave.held() == [Pack { join: 0, wolves: 3 }]
+}
+
+test "a plan is refused if it can't be held, skips a weaker join or attacks a join twice" {
+  refuses = [
+    Plan { packs: [Pack { join: 0, wolves: 4 }], answer },
+    Plan { packs: [Pack { join: 3, wolves: 1 }], answer },
+    Plan { packs: [Pack { join: 0, wolves: 1 }, Pack { join: 0, wolves: 1 }], answer },
+  ]
+  for plan in refuses { expect Wave.of(herd_of(bare), plan) is none }
+}
+
+test "an ox that withstands packs on both sides goes inside once" {
+  var wave = wave_at([0, 1])
+  wave.play_answer()
+  expect spell(wave.rested()) == "OEEREDGHMPLN IATSTA"
+}
+
+test "nobody rests after a join breaks" { expect spell(wave_at([0, 1]).rested()) == bare }
