@@ -1,0 +1,48 @@
+fn hold(edit night: Night) {
+  for swap in copy night.wave.answer { night.play(:swap(swap)) }
+  night.play(:charge)
+}
+
+test "a night that's played well reaches dawn with every calf" {
+  season = each(Season.autumn, Season.winter, Season.polar)
+  var night = Night(season, each(1..=4))
+  for number in 1..=season.waves {
+    expect night.stage() == :planning and night.wave_number() == number
+    expect not night.wave.packs.is_empty()
+    hold(edit night)
+    night.next_wave()
+  }
+
+  expect night.stage() == :dawn and night.calves() == season.calves
+}
+
+test "each broken join costs a calf, and the night ends with the last" {
+  var night = Night(:autumn, 1), calves = List<Int>()
+  while not night.is_over() {
+    night.play(:charge)
+    calves.push(night.calves())
+    night.next_wave()
+  }
+
+  expect calves == [2, 1, 0] and night.stage() == :scattered
+}
+
+test "a hint gives the words, the next makes the swaps, and showing those again is free" {
+  var night = Night(:autumn, 1)
+  night.play(:hint)
+  expect night.help == :words and night.hints_left == 3 and night.wave.swaps.is_empty()
+  night.play(:hint)
+  night.play(:undo)
+  night.play(:hint)
+  expect night.hints_left == 2 and night.wave.held() == night.wave.packs
+}
+
+test "hints run out" {
+  var night = Night { ..Night(:autumn, 1), hints_left: 1 }
+  night.play(:hint)
+  night.play(:hint)
+  expect night.help == :words and night.wave.swaps.is_empty() and not night.can_hint()
+}
+
+expect Night(:winter, 7) == Night(:winter, 7)
+expect Night(:winter, 7).wave != Night(:winter, 8).wave
