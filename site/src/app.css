@@ -1,0 +1,25 @@
+main {
+  display: grid;
+  grid-template: "field header" auto "field side" 1fr / minmax(0, max(34rem, 100dvh - 2rem)) 23rem;
+  gap: 0.75rem 2.5rem;
+  justify-content: center;
+  min-height: 100dvh;
+  padding: 1rem 1.5rem;
+  overflow: clip;
+}
+
+header { grid-area: header; }
+h1 { margin: 0; color: #fff8e8; font-size: 2.1rem; }
+
+.field { grid-area: field; align-self: start; }
+.side { grid-area: side; display: grid; gap: 0.75rem; align-content: start; }
+
+@media (max-width: 56rem) {
+  main {
+    grid-template: "header" auto "field" auto "side" 1fr / minmax(0, 38rem);
+    gap: 0.5rem;
+    padding: 0.5rem;
+  }
+
+  h1 { font-size: 1.5rem; text-align: center; }
+}

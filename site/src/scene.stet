@@ -1,0 +1,135 @@
+// The picture of the herd on the snow, with the wolves around it.
+import ./animals { CalfFigure, OxFigure, WolfFigure }
+import ./game
+import ./geometry { join_point, ring_radius, scene_size }
+import ./herd { Ox, ring_size }
+import ./ribbons { Ribbons }
+import ./wall { Join }
+import ./wave { Pack }
+
+pub view Scene() {
+  corner = -scene_size / 2.0
+
+  <svg
+    viewBox="{corner} {corner} {scene_size} {scene_size}"
+    role="img"
+    aria-label="The herd in its ring"
+    class.charged={game.tonight.has_charged}
+  >
+    <Snow/>
+    for pack in game.packs { <Trail pack={pack}/> }
+    <Ribbons readings={game.readings}/>
+    <Calves/>
+
+    // The oxen are always drawn in the same order, so that each one glides to its new place.
+    for ox in Ox.all key ox { <Adult ox={ox}/> }
+    for pack in game.packs { <Wolves key={game.tonight.wave_number()} pack={pack}/> }
+    for join in 0..ring_size { <Strength join={join}/> }
+  </svg>
+}
+
+view Snow() {
+  <defs>
+    <radialGradient id="snow">
+      <stop offset="0" stop-color="#fff6e4"/>
+      <stop offset="0.4" stop-color="#edf2fa"/>
+      <stop offset="0.78" stop-color="#c9d9ef"/>
+      <stop offset="1" stop-color="#9db4da"/>
+    </radialGradient>
+  </defs>
+  <circle r="416" fill="url(#snow)"/>
+  <circle r={ring_radius} fill="none" stroke="#b4c5e0" stroke-width="70" opacity="0.3"/>
+  for drift in 0..14 {
+    from = F64(drift) * 0.87
+    <path class="drift" d={geometry.arc(from, from + 0.4, 358.0 + F64(drift * 19 % 46))}/>
+  }
+  <text class="caption" y="114">"RESTING"</text>
+  <text class="caption" x="-120" y="-8">"NEXT"</text>
+}
+
+view Calves() {
+  count = game.tonight.season.calves
+
+  for calf in 0..count {
+    at = geometry.calf_point(calf, count)
+    <g transform="translate({at.x} {at.y}) scale(1.15)">
+      <g class="calf" class.lost={calf >= game.tonight.calves()}><CalfFigure/></g>
+    </g>
+  }
+}
+
+view Adult(ox: Ox) {
+  index = game.standing.oxen.find(ox) else panic("an ox is missing")
+  is_resting = index >= ring_size
+  at = if is_resting {
+    geometry.resting_point(index - ring_size)
+  } else {
+    geometry.place_point(index)
+  }
+
+  <g
+    class="ox"
+    class.resting={is_resting}
+    data-ox={ox.name}
+    style.translate="{at.x.round()}px {at.y.round()}px"
+  >
+    <OxFigure letter={ox.letter} is_asleep={is_resting}/>
+  </g>
+}
+
+// The wedge of snow that a pack will charge down.
+view Trail(pack: Pack) {
+  middle = F64(pack.join) + 0.5
+  spread = 0.1 + 0.1 * F64(pack.wolves)
+  edge = geometry.arc(middle - spread, middle + spread, 416.0)
+
+  <path
+    class="trail"
+    class.held={game.held.has(pack)}
+    d="{edge} L{join_point(pack.join, ring_radius).pair()}Z"
+  />
+}
+
+view Wolves(pack: Pack) {
+  target = join_point(pack.join, ring_radius)
+
+  for wolf in 0..pack.wolves {
+    at = geometry.wolf_point(pack.join, wolf, pack.wolves)
+    <g transform="translate({at.x} {at.y})">
+      <g
+        class="wolf"
+        class.held={game.held.has(pack)}
+        data-join={pack.join}
+        style.--run-x="{target.x - at.x}px"
+        style.--run-y="{target.y - at.y}px"
+        style.animation-delay="{wolf * 70}ms"
+      >
+        <WolfFigure/>
+      </g>
+    </g>
+  }
+}
+
+// A join's strength. If it's under attack, this also shows the strength that it needs.
+view Strength(join: Join) {
+  at = join_point(join, ring_radius + 6.0)
+  strength = game.strengths[join]
+
+  <g class="join" transform="translate({at.x} {at.y})">
+    if game.packs.first_where(it => it.join == join) is some(pack) {
+      <rect
+        class="attacked"
+        class.held={game.held.has(pack)}
+        x="-24"
+        y="-15"
+        width="48"
+        height="30"
+        rx="15"
+      />
+      <text>"{strength}/{pack.wolves}"</text>
+    } else {
+      <circle r="13" class.bare={strength == 0}/>
+      <text class.bare={strength == 0}>"{strength}"</text>
+    }
+  </g>
+}
