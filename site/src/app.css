@@ -6,12 +6,13 @@ main {
   min-height: 100dvh;
   padding: 1rem 1.5rem;
   overflow: clip;
+  isolation: isolate;
 }
 
 header { grid-area: header; }
 h1 { margin: 0; color: #fff8e8; font-size: 2.1rem; }
 
-.field { grid-area: field; align-self: start; }
+.field { grid-area: field; position: relative; align-self: start; }
 .side { grid-area: side; display: grid; gap: 0.75rem; align-content: start; }
 
 @media (max-width: 56rem) {

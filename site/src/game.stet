@@ -1,5 +1,8 @@
 // The night that's being played, and what the views read from it.
-import ./night { Night }
+import widgets/toasts
+import ./geometry { Point }
+import ./herd { Place, Swap }
+import ./night { Move, Night }
 import ./wall
 import ./wave { wall_of }
 import ./words
@@ -14,3 +17,47 @@ pub live strengths = wall_of(@standing)
 pub live readings = wall.readings(words.listed, @standing.letters())
 pub live packs = @tonight.wave.packs
 pub live held = @tonight.wave.held()
+
+// The ox that's waiting for a partner to swap with, and where it is if it's being dragged.
+pub var picked: Place? = none
+pub var carried_to: Point? = none
+
+pub live drop_place = if @carried_to is some(point) { geometry.place_near(point) } else { none }
+
+pub fn letter_at(place: Place) -> Text { "{Char(@standing.oxen[place].letter)}" }
+
+pub fn play(move: Move) {
+  put_back()
+  @tonight.play(move)
+}
+
+pub fn pick_up(place: Place) {
+  if @tonight.has_charged { return }
+  if @tonight.wave.swaps_left() == 0 {
+    toasts.show("Both swaps are used. Undo one to try another.", duration: 3s)
+    return
+  }
+
+  @picked = place
+}
+
+pub fn put_back() {
+  @picked = none
+  @carried_to = none
+}
+
+// The first choice picks an ox, and the second swaps it, or puts it back if it's the same one.
+pub fn choose(place: Place) {
+  match @picked {
+    some(first) => play(:swap(Swap { first, second: place }))
+    none => pick_up(place)
+  }
+}
+
+pub fn carry_to(point: Point?) {
+  if @picked is not none { @carried_to = point }
+}
+
+pub fn drop() {
+  if @drop_place is some(place) { choose(place) } else { put_back() }
+}

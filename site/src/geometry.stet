@@ -17,6 +17,14 @@ pub fn around(places: F64, radius: F64) -> Point {
 
 pub fn place_point(place: Place) -> Point { around(F64(place), ring_radius) }
 
+// The place where an ox that's dropped here would land.
+pub fn place_near(point: Point) -> Place? {
+  distance = (point.x * point.x + point.y * point.y).sqrt()
+  if (distance - ring_radius).abs() > 62.0 { return none }
+  places = try (point.x.atan2(-point.y) / tau * F64(ring_size)).round().to_int()
+  places.floor_mod(ring_size)
+}
+
 pub fn join_point(join: Join, radius: F64) -> Point { around(F64(join) + 0.5, radius) }
 
 // How far the item at this index is from the middle of a row of `count`.

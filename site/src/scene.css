@@ -5,6 +5,9 @@ svg { display: block; width: 100%; overflow: visible; user-select: none; }
 
 .ox { transition: translate 0.5s ease-in-out, scale 0.4s; }
 .ox.resting { scale: 0.56; }
+.ox.picked { scale: 1.1; }
+.ox.lifted { visibility: hidden; }
+.halo { fill: var(--gold); stroke: white; stroke-width: 3; }
 
 .calf.lost { opacity: 0; translate: 0 -70px; transition: opacity 0.8s 0.7s, translate 0.8s 0.7s; }
 

@@ -1,7 +1,7 @@
 // The picture of the herd on the snow, with the wolves around it.
 import ./animals { CalfFigure, OxFigure, WolfFigure }
 import ./game
-import ./geometry { join_point, ring_radius, scene_size }
+import ./geometry { Point, join_point, ring_radius, scene_size }
 import ./herd { Ox, ring_size }
 import ./ribbons { Ribbons }
 import ./wall { Join }
@@ -25,6 +25,7 @@ pub view Scene() {
     for ox in Ox.all key ox { <Adult ox={ox}/> }
     for pack in game.packs { <Wolves key={game.tonight.wave_number()} pack={pack}/> }
     for join in 0..ring_size { <Strength join={join}/> }
+    <Carried/>
   </svg>
 }
 
@@ -58,23 +59,37 @@ view Calves() {
   }
 }
 
+// `index` is an ox's position in the herd, which goes on past the ring to those who are resting.
+fn point_of(index: Int) -> Point {
+  if index >= ring_size { return geometry.resting_point(index - ring_size) }
+  geometry.place_point(index)
+}
+
 view Adult(ox: Ox) {
   index = game.standing.oxen.find(ox) else panic("an ox is missing")
-  is_resting = index >= ring_size
-  at = if is_resting {
-    geometry.resting_point(index - ring_size)
-  } else {
-    geometry.place_point(index)
-  }
+  is_picked = game.picked == index
+  at = point_of(index)
 
   <g
     class="ox"
-    class.resting={is_resting}
-    data-ox={ox.name}
-    style.translate="{at.x.round()}px {at.y.round()}px"
+    class.resting={index >= ring_size}
+    class.picked={is_picked}
+    class.lifted={is_picked and game.carried_to is not none}
+    data-index={index}
+    style.translate="{at.x}px {at.y}px"
   >
-    <OxFigure letter={ox.letter} is_asleep={is_resting}/>
+    if is_picked { <circle class="halo" r="50"/> }
+    <OxFigure letter={ox.letter} is_asleep={index >= ring_size}/>
   </g>
+}
+
+// A dragged ox is hidden in the ring and drawn here instead, above everything else.
+view Carried() {
+  if game.picked is some(place) and game.carried_to is some(at) {
+    <g transform="translate({at.x} {at.y}) scale(1.1)">
+      <OxFigure letter={game.standing.oxen[place].letter}/>
+    </g>
+  }
 }
 
 // The wedge of snow that a pack will charge down.

@@ -47,8 +47,8 @@ fn are_well_formed(packs: [Pack]) -> Bool {
     and every at in 1..packs.size { packs[at - 1].join < packs[at].join }
 }
 
-pub fn after_swaps(take opening: Herd, swaps: [Swap]) -> Herd {
-  var moved = opening
+pub fn after_swaps(opening: Herd, swaps: [Swap]) -> Herd {
+  var moved = copy opening
   for swap in swaps { moved.swap(swap) }
   moved
 }

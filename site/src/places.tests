@@ -1,0 +1,81 @@
+import test_tabs { css, open_blank_tab, open_tab }
+import ./playing { drawn_joins, drawn_ring, swap }
+
+with test_tabs
+
+const opening = "HEAGEDITEPAS"
+
+test "two clicks swap two oxen, and the wolf stays though other joins are now weaker" {
+  tab = open_tab("/")
+  swap(tab, 9, 10)
+  expect drawn_ring(tab) == "HEAGEDITEAPS"
+  expect drawn_joins(tab) == "1 0 2 2 2 1 1 1/1 1 0 0 1"
+  expect tab.attribute(css(".wolf.held"), "data-join") == "7"
+}
+
+test "clicking an ox again, or pressing Escape, puts it back" {
+  tab = open_tab("/")
+  tab.click("H, Hilda")
+  expect tab.attribute("H, Hilda", "aria-pressed") == "true"
+  if each(true, false) { tab.click("H, Hilda") } else { tab.press("escape") }
+  swap(tab, 1, 2)
+  swap(tab, 3, 4)
+  expect drawn_ring(tab) == "HAEEGDITEPAS"
+}
+
+test "a third swap is refused until one is undone" {
+  tab = open_tab("/")
+  swap(tab, 0, 1)
+  swap(tab, 2, 3)
+  swap(tab, 4, 5)
+  expect drawn_ring(tab) == "EHGAEDITEPAS"
+  expect tab.is_visible("Both swaps are used. Undo one to try another.")
+  tab.press("ctrl+z")
+  swap(tab, 4, 5)
+  expect drawn_ring(tab) == "EHAGDEITEPAS"
+}
+
+test "the keyboard reaches an ox by the arrows or by its letter" {
+  tab = open_tab("/")
+  tab.focus("H, Hilda")
+  for key in ["left", "enter", "e", "e", "right", "enter"] { tab.press(key) }
+  expect drawn_ring(tab) == "HEAGESITEPAD"
+}
+
+test "an ox that's dragged onto another swaps with it, and one dropped elsewhere goes back" {
+  tab = open_tab("/")
+  for target in [css("h1"), css("#place-3")] {
+    expect drawn_ring(tab) == opening
+    tab.point_at("H, Hilda", 40, 40)
+    tab.pointer_down()
+    tab.point_at(css("#places"), 300, 300)
+    tab.point_at(target, 40, 30)
+    tab.pointer_up()
+    expect tab.count(css("#places [aria-pressed=true]")) == 0
+  }
+
+  expect drawn_ring(tab) == "GEAHEDITEPAS"
+}
+
+test "Escape in the middle of a drag swaps nothing" {
+  tab = open_tab("/")
+  tab.point_at("H, Hilda", 40, 40)
+  tab.pointer_down()
+  tab.point_at("G, Gudrun", 40, 40)
+  expect tab.count(css("#place-3.target")) == 1
+  tab.press("escape")
+  tab.pointer_up()
+  expect drawn_ring(tab) == opening
+}
+
+test "a finger can tap or drag" {
+  tab = open_blank_tab()
+  tab.add_touch_screen()
+  tab.visit("/")
+  tab.tap("H, Hilda")
+  tab.tap("G, Gudrun")
+  tab.finger_down("P, Pipaluk", 40, 40)
+  tab.finger_move("D, Dagny", 40, 40)
+  tab.finger_up()
+  expect drawn_ring(tab) == "GEAHEPITEDAS"
+}
