@@ -8,7 +8,12 @@
   --holds: #13795b;
   --breaks: #cf3340;
   --gold: #f5c566;
+  --pale: #b9c7e6;
 }
+
+.card { padding: 1rem; border: 1px solid #ffffff1f; background: #0b1433e6; }
+dialog, .toast { background: #111c42; }
+li { margin: 0; }
 
 @media (prefers-reduced-motion: reduce) {
   * { animation-duration: 0s !important; animation-delay: 0s !important; transition: none !important; }

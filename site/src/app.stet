@@ -1,6 +1,8 @@
+import widgets/dialog
 import widgets/shortcuts
 import widgets/toasts
 import ./game
+import ./panel { Tally, Turn }
 import ./places { Places }
 import ./scene { Scene }
 import ./sky { Sky }
@@ -34,6 +36,8 @@ view Page() {
     <Sky dawn={@dawn}/>
     <header><h1>"The Musk Ox Ring"</h1></header>
     <div class="field"><Scene/><Places/></div>
+    <div class="side"><Tally/><Turn/></div>
+    <dialog.ConfirmDialog/>
     <toasts.ToastList/>
   </main>
 }

@@ -2,7 +2,7 @@
 import widgets/toasts
 import ./geometry { Point }
 import ./herd { Place, Swap }
-import ./night { Move, Night }
+import ./night { Move, Night, NightNumber, Season }
 import ./wall
 import ./wave { wall_of }
 import ./words
@@ -29,6 +29,13 @@ pub fn letter_at(place: Place) -> Text { "{Char(@standing.oxen[place].letter)}" 
 pub fn play(move: Move) {
   put_back()
   @tonight.play(move)
+}
+
+pub fn next_wave() { @tonight.next_wave() }
+
+pub fn start(season: Season, number: NightNumber) {
+  put_back()
+  @tonight = Night(season, number)
 }
 
 pub fn pick_up(place: Place) {

@@ -87,7 +87,7 @@ pub fn Night.play(edit self, move: Move) {
   claim if old @has_charged { identical(self, old self) }
 
   // No calf is lost unless a charge breaks a join.
-  claim if move != :charge or @wave.held().size == @wave.packs.size { @calves() == old @calves() }
+  claim if move != :charge or @wave.holds() { @calves() == old @calves() }
 
   if @has_charged { return }
   match move {

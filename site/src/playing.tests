@@ -12,3 +12,6 @@ pub fn swap(tab: BrowserTab, first: Int, second: Int) {
   tab.click(css("#place-{first}"))
   tab.click(css("#place-{second}"))
 }
+
+// The wave, the calves, the wall and the score.
+pub fn tally(tab: BrowserTab) -> List<Text> { tab.texts(css(".tally dd")) }

@@ -106,6 +106,8 @@ pub fn Wave.held(self) -> List<Pack> {
   @packs.filter(pack => pack.is_held_by(strengths[pack.join]))
 }
 
+pub fn Wave.holds(self) -> Bool { @held().size == @packs.size }
+
 // The places on either side of a join that holds. An ox between two such joins is listed once.
 pub fn Wave.tired(self) -> List<Place> {
   claim result.size <= resting_size

@@ -1,0 +1,14 @@
+ol { display: grid; grid-template-columns: repeat(auto-fit, minmax(3rem, 1fr)); gap: 0.3rem; margin: 0; padding: 0; }
+
+li {
+  display: grid;
+  padding: 0.35rem 0;
+  border-radius: 0.45rem;
+  background: var(--holds);
+  line-height: 1.2;
+  text-align: center;
+}
+
+li, small { color: white; }
+li.broken { background: var(--breaks); }
+button { flex: 1 0 auto; min-height: 2.6rem; }

@@ -1,0 +1,31 @@
+.tally { display: flex; justify-content: space-between; margin: 0; padding-block: 0.6rem; }
+.tally div { text-align: center; }
+dt { color: var(--pale); font-size: 0.7rem; letter-spacing: 0.1em; text-transform: uppercase; }
+dd { margin: 0; font-size: 1.25rem; font-weight: 700; }
+
+.turn { --gap: 0.7rem; }
+h2 { margin: 0 0 0.2rem; color: var(--gold); font-size: 1.45rem; }
+p { margin: 0; }
+.lesson { color: var(--pale); }
+.row .primary { flex: 1; }
+button { min-height: 2.6rem; }
+#go-on { width: 100%; }
+
+.packs { display: grid; gap: 0.35rem; margin: 0; padding: 0; }
+
+li {
+  --tone: var(--breaks);
+  display: flex;
+  align-items: center;
+  gap: 0.65rem;
+  padding: 0.35rem 0.7rem 0.35rem 0.45rem;
+  border-radius: 0.6rem;
+  background: color-mix(in srgb, var(--tone) 25%, transparent);
+  line-height: 1.3;
+}
+
+li.held { --tone: var(--holds); }
+li b { flex: 0 0 3.4rem; padding: 0.4rem 0; border-radius: 0.45rem; background: var(--tone); color: white; text-align: center; }
+li div { display: grid; flex: 1; }
+li small { color: var(--pale); }
+li em { font-size: 0.8rem; font-style: normal; font-weight: 700; white-space: nowrap; }

@@ -1,0 +1,97 @@
+// The cards beside the ring, which say how the night stands and what to do next.
+import icons { Icon }
+import widgets/dialog
+import ./ending { Ending }
+import ./game
+import ./phrases
+import ./wave { Pack, max_swaps }
+
+pub view Tally() {
+  <dl class="tally card">
+    <div><dt>"Wave"</dt><dd>"{game.tonight.wave_number()} of {game.tonight.season.waves}"</dd></div>
+    <div><dt>"Calves"</dt><dd>"{game.tonight.calves()}"</dd></div>
+    <div><dt>"Wall"</dt><dd>"{game.strengths.sum()}"</dd></div>
+    <div><dt>"Score"</dt><dd>"{game.tonight.score()}"</dd></div>
+  </dl>
+}
+
+pub view Turn() {
+  <section class="turn card stack">
+    <div role="status">
+      <h2>{phrases.headline(game.tonight)}</h2>
+      <p>{phrases.advice(game.tonight, game.picked)}</p>
+    </div>
+    if game.tonight.is_over() {
+      <Ending/>
+    } else {
+      <ul class="packs">
+        for pack in game.packs { <PackRow pack={pack}/> }
+      </ul>
+      if game.tonight.has_charged { <Aftermath/> } else { <Planning/> }
+    }
+  </section>
+}
+
+view PackRow(pack: Pack) {
+  across = game.readings.filter(it => it.crosses(pack.join)).map(it => it.word)
+  is_held = game.held.has(pack)
+
+  <li class.held={is_held}>
+    <b>{phrases.join_name(game.standing, pack.join)}</b>
+    <div>
+      <span>
+        "{pack.wolves.with_noun("wolf", "wolves")} against {across.size.with_noun("word", "words")}"
+      </span>
+      <small>
+        if across.is_empty() { "Nothing spans this join" } else { {across.join(", ")} }
+      </small>
+    </div>
+    <em>{phrases.verdict(is_held, game.tonight.has_charged)}</em>
+  </li>
+}
+
+action charge() {
+  skip if running
+
+  breaking = game.packs.size - game.held.size
+  if breaking > 0 {
+    title = "{breaking.with_noun("join", "joins")} will break"
+    detail = "Each broken join costs a calf."
+    if not await dialog.confirm(
+      title,
+      detail: detail,
+      accept: "Let them come",
+      decline: "Keep thinking",
+      is_destructive: true,
+    ) {
+      return
+    }
+  }
+
+  game.play(:charge)
+  Window.focus("go-on")
+}
+
+// The main button changes under the pointer, so the second half of a double click is ignored.
+view Planning() {
+  <div class="row">
+    <button disabled={game.tonight.wave.swaps_left() == max_swaps} on.click={game.play(:undo)}>
+      <Icon name={icons.undo_2}/>"Undo"
+    </button>
+    <button class="primary" on.click={if event.click_count < 2 { charge() }}>
+      "Stand firm"
+    </button>
+  </div>
+}
+
+fn go_on() {
+  game.next_wave()
+  Window.focus("place-0")
+}
+
+view Aftermath() {
+  <p class="lesson">{phrases.lesson(game.tonight.wave)}</p>
+  <button id="go-on" class="primary" on.click={if event.click_count < 2 { go_on() }}>
+    "Next wave"
+  </button>
+}

@@ -1,0 +1,73 @@
+import test_tabs { BrowserTab, css, open_tab }
+import ./playing { drawn_ring, swap, tally }
+
+with test_tabs
+
+fn pack_rows(tab: BrowserTab) -> Text {
+  tab.texts(css(".packs :is(b, span, small, em)")).join(" / ")
+}
+
+test "a join that holds scores, and its oxen rest while the next in line step out" {
+  tab = open_tab("/")
+  expect tally(tab) == ["1 of 5", "3", "14", "0"] and tab.is_disabled("Undo")
+  expect pack_rows(tab) == "T–E / 1 wolf against 0 words / Nothing spans this join / Will break"
+  swap(tab, 9, 10)
+  expect pack_rows(tab) == "T–E / 1 wolf against 1 word / TEA / Will hold"
+  expect tab.is_visible("1 swap left")
+
+  // AGE, AGED, EDIT, TEA and SHE make a wall of 2 + 3 + 3 + 2 + 2.
+  tab.click("Stand firm")
+  expect tab.is_visible("The ring held!") and tally(tab) == ["1 of 5", "3", "12", "22"]
+  expect tab.is_visible(
+    "You scored 10 for wolves and 12 for the wall. Now T and E must rest, and N and O step out."
+  )
+  tab.click("Next wave")
+  expect drawn_ring(tab) == "HEAGEDINOAPS"
+  expect tab.texts(css(".ox.resting")).join("") == "ELMRTT"
+  expect tab.is_visible("2 swaps left") and tally(tab)[0] == "2 of 5"
+}
+
+test "the player is asked before a join breaks, and it costs a calf" {
+  tab = open_tab("/")
+  tab.click("Stand firm")
+  expect tab.is_visible("1 join will break")
+  tab.click("Keep thinking")
+  expect tab.count(css(".calf.lost")) == 0
+  tab.click("Stand firm")
+  tab.click("Let them come")
+  expect tab.is_visible("You scored 0 for wolves and 14 for the wall. 1 calf bolted into the dark.")
+  expect tally(tab) == ["1 of 5", "2", "14", "14"] and tab.count(css(".calf.lost")) == 1
+  tab.click("Next wave")
+  expect drawn_ring(tab) == "HEAGEDITEPAS"
+}
+
+test "nothing can be moved or undone after the charge" {
+  tab = open_tab("/")
+  swap(tab, 9, 10)
+  tab.click("H, Hilda")
+  tab.click("Stand firm")
+  tab.press("ctrl+z")
+  expect drawn_ring(tab) == "HEAGEDITEAPS"
+  expect tab.is_disabled("H, Hilda") and tab.count(css(".ox.picked")) == 0
+}
+
+test "a double click doesn't skip the report" {
+  tab = open_tab("/")
+  swap(tab, 9, 10)
+  tab.double_click("Stand firm")
+  expect tab.is_visible("The ring held!") and tally(tab)[3] == "22"
+}
+
+test "the night is lost with the last calf, and can be replayed" {
+  tab = open_tab("/")
+  for wave in 1..=3 {
+    if wave > 1 { tab.click("Next wave") }
+    tab.click("Stand firm")
+    tab.click("Let them come")
+  }
+
+  expect tab.is_visible("The calves have scattered") and tally(tab) == ["3 of 5", "0", "14", "42"]
+  expect tab.texts(css("li.broken b")) == ["+14", "+14", "+14"]
+  tab.click("Replay")
+  expect tally(tab) == ["1 of 5", "3", "14", "0"]
+}

@@ -1,0 +1,86 @@
+// The sentences that tell the player how the night is going.
+import ./herd { Herd, Place }
+import ./night { Night, points_per_calf, points_per_wolf }
+import ./wall { Join, next_place }
+import ./wave { Wave, after_swaps, wall_of }
+import ./words
+
+fn in_prose(items: [Text]) -> Text {
+  if items.size < 2 { return items.join("") }
+  "{items[..items.size - 1].join(", ")} and {items[items.size - 1]}"
+}
+
+pub fn join_name(standing: Herd, join: Join) -> Text {
+  "{Char(standing.oxen[join].letter)}–{Char(standing.oxen[next_place(join)].letter)}"
+}
+
+pub table verdict(is_held: Bool, has_charged: Bool) -> Str {
+  true  | false => "Will hold"
+  false | false => "Will break"
+  true  | true  => "Held"
+  false | true  => "Broke"
+}
+
+pub fn headline(night: Night) -> Text {
+  match night.stage() {
+    :planning => "{night.wave.swaps_left().with_noun("swap", "swaps")} left"
+    :charged if night.wave.holds() => "The ring held!"
+    :charged => "The wolves broke through"
+    :dawn => "Dawn, and the wolves are gone"
+    :scattered => "The calves have scattered"
+  }
+}
+
+pub fn advice(night: Night, picked: Place?) -> Text {
+  match night.stage() {
+    :planning => next_step(night.wave, picked)
+    :charged => outcome(night)
+    :dawn => "You kept {night.calves()} of {night.season.calves} calves safe, for {night.calves() * points_per_calf} more points."
+    :scattered => "The last one bolted in wave {night.wave_number()}. {lesson(night.wave)}"
+  }
+}
+
+fn next_step(wave: Wave, picked: Place?) -> Text {
+  if picked is some(place) {
+    name = wave.herd().oxen[place].title
+    return "Now pick the ox to trade places with {name}, or pick {name} again to change your mind."
+  }
+
+  if wave.holds() {
+    return "The ring will hold. Stand firm, or look for more words: a stronger wall scores more."
+  }
+
+  if wave.swaps_left() == 0 {
+    return "The wolves would still get through. Undo a swap, and try for other words."
+  }
+
+  "Pick two oxen to swap them. Spell words clockwise across each red join, one for every wolf."
+}
+
+fn outcome(night: Night) -> Text {
+  report = night.reports.last() else return ""
+  var text = "You scored {Int(report.wolves_turned) * points_per_wolf} for wolves and {report.wall} for the wall."
+  if report.broken > 0 {
+    text.add(" {Int(report.broken).with_noun("calf", "calves")} bolted into the dark.")
+  }
+
+  (standing, tired) = (night.wave.herd(), night.wave.tired())
+  if tired.is_empty() { return text }
+  going = tired.map(place => "{Char(standing.oxen[place].letter)}")
+  coming = standing.resting()[..tired.size].map(ox => "{Char(ox.letter)}")
+  "{text} Now {in_prose(going)} must rest, and {in_prose(coming)} step out."
+}
+
+// The words that the wave's answer lays across the attacked joins.
+pub fn answer_words(wave: Wave) -> Text {
+  found = wall.readings(words.listed, after_swaps(wave.opening, wave.answer).letters())
+  in_prose(found.filter(it => wave.packs.any(pack => it.crosses(pack.join))).map(it => it.word))
+}
+
+// Compares what the player did with the best that they could have done.
+pub fn lesson(wave: Wave) -> Text {
+  if not wave.holds() { return "{answer_words(wave)} would have held." }
+  best = wall_of(after_swaps(wave.opening, wave.answer)).sum()
+  if wall_of(wave.herd()).sum() >= best { return "No safe ring had a stronger wall. Well found!" }
+  "The best safe ring had a wall of {best}, and met the wolves with {answer_words(wave)}."
+}
