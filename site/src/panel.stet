@@ -72,11 +72,22 @@ action charge() {
   Window.focus("go-on")
 }
 
-// The main button changes under the pointer, so the second half of a double click is ignored.
+// Some buttons change under the pointer, so the second half of a double click is ignored.
 view Planning() {
+  if game.tonight.help == :words {
+    <p class="hint">
+      "From the ring as this wave found it, try for {phrases.answer_words(game.tonight.wave)}."
+    </p>
+  }
   <div class="row">
     <button disabled={game.tonight.wave.swaps_left() == max_swaps} on.click={game.play(:undo)}>
       <Icon name={icons.undo_2}/>"Undo"
+    </button>
+    <button
+      disabled={not game.tonight.can_hint()}
+      on.click={if event.click_count < 2 { game.play(:hint) }}
+    >
+      <Icon name={icons.lightbulb}/>{phrases.hint_label(game.tonight)}
     </button>
     <button class="primary" on.click={if event.click_count < 2 { charge() }}>
       "Stand firm"

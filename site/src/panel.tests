@@ -1,5 +1,6 @@
 import test_tabs { BrowserTab, css, open_tab }
-import ./playing { drawn_ring, swap, tally }
+import ./night { Night }
+import ./playing { drawn_ring, hold_waves, swap, tally }
 
 with test_tabs
 
@@ -70,4 +71,26 @@ test "the night is lost with the last calf, and can be replayed" {
   expect tab.texts(css("li.broken b")) == ["+14", "+14", "+14"]
   tab.click("Replay")
   expect tally(tab) == ["1 of 5", "3", "14", "0"]
+}
+
+test "a hint names words, and a second one spells them in place of the player's swaps" {
+  tab = open_tab("/")
+  swap(tab, 0, 1)
+  tab.click("Hint (4)")
+  expect tab.is_visible("From the ring as this wave found it, try for GAP, GAPE and GAPES.")
+  tab.click("Show me (3)")
+  expect pack_rows(tab) == "G–A / 1 wolf against 3 words / GAP, GAPE, GAPES / Will hold"
+  tab.click("Stand firm")
+  expect tab.is_visible("No safe ring had a stronger wall. Well found!")
+  tab.click("Next wave")
+  expect tab.is_visible("Hint (2)") and tab.count(css(".hint")) == 0
+}
+
+test "holding every wave brings the dawn, and the score adds up" {
+  set_time_limit(2m)
+  tab = open_tab("/")
+  _ = hold_waves(tab, Night(:autumn, 26), 5)
+  expect tab.is_visible("You kept 3 of 3 calves safe, for 150 more points.")
+  points = tab.texts(css(".turn li b")).filter_map(text => text.to_int())
+  expect points.size == 5 and tally(tab)[3] == "{points.sum() + 150}"
 }

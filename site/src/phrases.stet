@@ -71,6 +71,14 @@ fn outcome(night: Night) -> Text {
   "{text} Now {in_prose(going)} must rest, and {in_prose(coming)} step out."
 }
 
+pub fn hint_label(night: Night) -> Text {
+  match night.help {
+    :nothing => "Hint ({night.hints_left})"
+    :words => "Show me ({night.hints_left})"
+    :swaps => "Show again"
+  }
+}
+
 // The words that the wave's answer lays across the attacked joins.
 pub fn answer_words(wave: Wave) -> Text {
   found = wall.readings(words.listed, after_swaps(wave.opening, wave.answer).letters())

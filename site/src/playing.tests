@@ -1,5 +1,6 @@
 import test_tabs { BrowserTab, css }
 import ./herd { ring_size }
+import ./night { Night }
 
 // The letters that are drawn in the ring, clockwise from the top.
 pub fn drawn_ring(tab: BrowserTab) -> Text {
@@ -15,3 +16,25 @@ pub fn swap(tab: BrowserTab, first: Int, second: Int) {
 
 // The wave, the calves, the wall and the score.
 pub fn tally(tab: BrowserTab) -> List<Text> { tab.texts(css(".tally dd")) }
+
+// Makes the same swaps on the page and in `night`, which tells the test what the answer is.
+pub fn play_answer(tab: BrowserTab, edit night: Night) {
+  for it in copy night.wave.answer {
+    swap(tab, it.first, it.second)
+    night.play(:swap(it))
+  }
+}
+
+// Holds this many waves, and returns the night as the page should then have it.
+pub fn hold_waves(tab: BrowserTab, take night: Night, count: Int) -> Night {
+  for _ in 0..count {
+    play_answer(tab, edit night)
+    tab.click("Stand firm")
+    night.play(:charge)
+    if night.is_over() { break }
+    tab.click("Next wave")
+    night.next_wave()
+  }
+
+  night
+}
