@@ -6,6 +6,7 @@ import ./panel { Tally, Turn }
 import ./places { Places }
 import ./scene { Scene }
 import ./sky { Sky }
+import ./strip { Strip }
 
 // The sky hints at morning as the waves pass, but the sun only rises on a herd that held out.
 live dawn = if game.tonight.stage() == :dawn {
@@ -36,7 +37,7 @@ view Page() {
     <Sky dawn={@dawn}/>
     <header><h1>"The Musk Ox Ring"</h1></header>
     <div class="field"><Scene/><Places/></div>
-    <div class="side"><Tally/><Turn/></div>
+    <div class="side"><Tally/><Turn/><Strip/></div>
     <dialog.ConfirmDialog/>
     <toasts.ToastList/>
   </main>
