@@ -1,8 +1,10 @@
 // The night that's being played, and what the views read from it.
+import storage
 import widgets/toasts
 import ./geometry { Point }
 import ./herd { Place, Swap }
 import ./night { Move, Night, NightNumber, Season }
+import ./records { Records }
 import ./wall
 import ./wave { wall_of }
 import ./words
@@ -10,8 +12,12 @@ import ./words
 // This night opens with words that overlap and words that wrap, so it shows a newcomer both.
 const first_night = 26
 
-pub var tonight = Night(:autumn, first_night)
+live saved = storage.slot("night", Night(:autumn, first_night), on.outside_change: put_back())
 
+// A change to the word list can make a saved night unreadable, so the scores are kept apart.
+live scores = storage.slot("records", Records {})
+
+pub live tonight = @saved.value
 pub live standing = @tonight.wave.herd()
 pub live strengths = wall_of(@standing)
 pub live readings = wall.readings(words.listed, @standing.letters())
@@ -26,16 +32,20 @@ pub live drop_place = if @carried_to is some(point) { geometry.place_near(point)
 
 pub fn letter_at(place: Place) -> Text { "{Char(@standing.oxen[place].letter)}" }
 
+pub fn best_in(season: Season) -> Int? { @scores.value.best_in(season) }
+
 pub fn play(move: Move) {
   put_back()
-  @tonight.play(move)
+  @saved.change(it => it.play(move))
+  played = copy @tonight
+  if played.is_over() { @scores.change(it => it.add(played)) }
 }
 
-pub fn next_wave() { @tonight.next_wave() }
+pub fn next_wave() { @saved.change(it => it.next_wave()) }
 
 pub fn start(season: Season, number: NightNumber) {
   put_back()
-  @tonight = Night(season, number)
+  @saved.set(Night(season, number))
 }
 
 pub fn pick_up(place: Place) {

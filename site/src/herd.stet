@@ -1,4 +1,5 @@
 // The oxen, and where each of them stands.
+import json { Json }
 import random { Rng }
 
 pub const ring_size = 12
@@ -27,16 +28,21 @@ pub table Ox | title: Str | letter: u8 {
   tuuli      | "Tuuli"    | 'T'
 }
 
+pub Ox is Json
+
 // A place in the ring, counted clockwise from the top.
 pub type Place = Int where 0 <= it < ring_size
 
 pub data Swap { first: Place, second: Place }
+pub Swap is Json
 
 // The ring comes first in `oxen`. The rest are inside it, in the order that they'll step out.
 pub type Herd { pub readonly oxen: List<Ox> }
   // No ox is ever duplicated or lost.
   claim @oxen.size == herd_size
   claim every ox in Ox.all { @oxen.count(other => other == ox) == 1 }
+
+pub Herd is Json
 
 // Returns none unless the list has every ox exactly once.
 pub fn Herd.of(oxen: List<Ox>) -> Herd? {

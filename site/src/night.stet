@@ -1,4 +1,5 @@
 // A whole game: one wave after another, until dawn comes or no calf is left.
+import json { Json }
 import random
 import ./herd { Herd, Swap }
 import ./wave { Wave, wall_of }
@@ -13,6 +14,8 @@ pub table Season | title: Str    | waves: Int | calves: Int | hints: Int {
   polar          | "Polar Night" | 12         | 5           | 3
 }
 
+pub Season is Json
+
 // The number decides all of a night's luck, so two people can play the same one.
 pub const last_number = 99_999
 pub type NightNumber = Int where 1 <= it <= last_number, "Choose a night from 1 to 99999."
@@ -21,9 +24,11 @@ pub type Stage = planning | charged | dawn | scattered
 
 // How much of this wave's answer the player has been told.
 pub type Help = nothing | words | swaps
+pub Help is Json
 
 // What came of one charge. `held` and `broken` count joins, and `wall` is the strength of them all.
 pub data Report { held: u8, broken: u8, wolves_turned: u8, wall: u16 }
+pub Report is Json
 
 pub fn Report.points(self) -> Int { Int(@wolves_turned) * points_per_wolf + @wall }
 
@@ -46,6 +51,8 @@ pub type Night {
   pub readonly help: Help = :nothing,
   pub readonly hints_left: Size,
 }
+
+pub Night is Json
 
 // Most shuffles spell nothing, so the night opens with the best of several.
 fn opening_herd(edit rng: random.Rng) -> Herd {

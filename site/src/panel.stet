@@ -72,6 +72,13 @@ action charge() {
   Window.focus("go-on")
 }
 
+// If another tab moves on, the question would be about a ring that's no longer there.
+task withdraw_question {
+  restart on game.tonight
+
+  charge.stop()
+}
+
 // Some buttons change under the pointer, so the second half of a double click is ignored.
 view Planning() {
   if game.tonight.help == :words {

@@ -1,4 +1,5 @@
 // One wave: the wolves gather, the player swaps oxen, and the wolves charge.
+import json { Json }
 import ./herd { Herd, Place, Swap, herd_size, resting_size, ring_size }
 import ./wall { Join, next_place }
 import ./words
@@ -9,6 +10,7 @@ pub const max_swaps = 2
 pub const max_packs = resting_size / 2
 
 pub data Pack { key join: Join, wolves: Int }
+pub Pack is Json
 
 // The packs that a wave should have, and swaps that would hold them all.
 pub data Plan { packs: List<Pack> = [], answer: List<Swap> = [] }
@@ -65,6 +67,8 @@ pub type Wave {
   claim @swaps.size <= max_swaps
   // The player is never given a wave that can't be held.
   claim @answer.size <= max_swaps and are_all_held(@packs, after_swaps(@opening, @answer))
+
+pub Wave is Json
 
 // Returns none if the plan breaks a rule, so the search that makes plans needs no proof.
 pub fn Wave.of(opening: Herd, plan: Plan) -> Wave? {

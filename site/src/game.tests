@@ -1,0 +1,31 @@
+import json
+import test_tabs { css, open_tab }
+import ./playing { drawn_ring, swap, tally }
+
+test "a reload keeps the night, and doesn't give a swap back" with test_tabs {
+  tab = open_tab("/")
+  swap(tab, 9, 10)
+  tab.reload()
+  expect drawn_ring(tab) == "HEAGEDITEAPS" and tab.is_visible("1 swap left")
+  tab.click("Undo")
+  expect drawn_ring(tab) == "HEAGEDITEPAS"
+}
+
+test "a saved night is refused if it has an ox twice, or wolves at a strong join" {
+  text = json.encode(Night(:autumn, first_night))
+  expect json.try_decode<Night>(text) == Night(:autumn, first_night)
+  expect json.try_decode<Night>(text.replace("hilda", "olaf")) is none
+  expect json.try_decode<Night>(text.replace(`"join":7`, `"join":9`)) is none
+}
+
+test "a move in another tab drops the picked ox and the open question" with test_tabs {
+  (tab, other) = (open_tab("/"), open_tab("/"))
+  tab.click("H, Hilda")
+  tab.click("Stand firm")
+  expect tab.is_visible("Let them come")
+  swap(other, 9, 10)
+  other.click("Stand firm")
+  other.click("Next wave")
+  expect tally(tab) == tally(other) and drawn_ring(tab) == "HEAGEDINOAPS"
+  expect not tab.is_visible("Let them come") and tab.count(css(".ox.picked")) == 0
+}
