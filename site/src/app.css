@@ -10,7 +10,6 @@ main {
 }
 
 header { grid-area: header; }
-h1 { margin: 0; color: #fff8e8; font-size: 2.1rem; }
 
 .field { grid-area: field; position: relative; align-self: start; }
 .side { grid-area: side; display: grid; gap: 0.75rem; align-content: start; }
@@ -21,6 +20,4 @@ h1 { margin: 0; color: #fff8e8; font-size: 2.1rem; }
     gap: 0.5rem;
     padding: 0.5rem;
   }
-
-  h1 { font-size: 1.5rem; text-align: center; }
 }

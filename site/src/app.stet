@@ -2,6 +2,7 @@ import widgets/dialog
 import widgets/shortcuts
 import widgets/toasts
 import ./game
+import ./masthead { Masthead }
 import ./panel { Tally, Turn }
 import ./places { Places }
 import ./scene { Scene }
@@ -35,7 +36,7 @@ fn press(event: KeyEvent) {
 view Page() {
   <main class="dark" on.keydown={press(event)}>
     <Sky dawn={@dawn}/>
-    <header><h1>"The Musk Ox Ring"</h1></header>
+    <header><Masthead/></header>
     <div class="field"><Scene/><Places/></div>
     <div class="side"><Tally/><Turn/><Strip/></div>
     <dialog.ConfirmDialog/>

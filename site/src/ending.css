@@ -12,3 +12,7 @@ li {
 li, small { color: white; }
 li.broken { background: var(--breaks); }
 button { flex: 1 0 auto; min-height: 2.6rem; }
+.row { --gap: 0.4rem; }
+
+p { display: flex; align-items: baseline; justify-content: space-between; margin: 0; }
+strong { font-family: var(--font-heading); font-size: 2.2rem; }

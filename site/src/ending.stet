@@ -1,7 +1,26 @@
 // The end of a night, whether it was won or lost.
+import widgets/toasts
 import ./game
+import ./masthead
+import ./phrases
+
+fn replay() { game.start(game.tonight.season, game.tonight.number) }
+
+action copy_result() {
+  skip if running
+
+  if await Clipboard.write(phrases.to_share(game.tonight)) {
+    toasts.show("Copied. Send it to a friend!", kind: :success)
+  } else {
+    toasts.show("This browser wouldn't copy it.", kind: :error)
+  }
+}
 
 pub view Ending() {
+  <p>
+    <strong>"{game.tonight.score()} points"</strong>
+    if game.best_in(game.tonight.season) is some(best) { <span>"Your best is {best}"</span> }
+  </p>
   <ol aria-label="Points for each wave">
     for index, report in game.tonight.reports key index {
       <li class.broken={report.broken > 0}>
@@ -13,11 +32,16 @@ pub view Ending() {
     }
   </ol>
   <div class="row">
+    <button on.click={if event.click_count < 2 { replay() }}>
+      "Replay"
+    </button>
+    <button on.click={copy_result()}>"Copy result"</button>
     <button
       id="go-on"
-      on.click={if event.click_count < 2 { game.start(game.tonight.season, game.tonight.number) }}
+      class="primary"
+      on.click={if event.click_count < 2 { masthead.open(:new_night) }}
     >
-      "Replay"
+      "Another night"
     </button>
   </div>
 }

@@ -1,6 +1,6 @@
 import test_tabs { BrowserTab, css, open_tab }
 import ./night { Night }
-import ./playing { drawn_ring, hold_waves, swap, tally }
+import ./playing { drawn_ring, hold_waves, lose, swap, tally }
 
 with test_tabs
 
@@ -61,12 +61,7 @@ test "a double click doesn't skip the report" {
 
 test "the night is lost with the last calf, and can be replayed" {
   tab = open_tab("/")
-  for wave in 1..=3 {
-    if wave > 1 { tab.click("Next wave") }
-    tab.click("Stand firm")
-    tab.click("Let them come")
-  }
-
+  lose(tab)
   expect tab.is_visible("The calves have scattered") and tally(tab) == ["3 of 5", "0", "14", "42"]
   expect tab.texts(css("li.broken b")) == ["+14", "+14", "+14"]
   tab.click("Replay")

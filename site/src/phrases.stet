@@ -92,3 +92,8 @@ pub fn lesson(wave: Wave) -> Text {
   if wall_of(wave.herd()).sum() >= best { return "No safe ring had a stronger wall. Well found!" }
   "The best safe ring had a wall of {best}, and met the wolves with {answer_words(wave)}."
 }
+
+pub fn to_share(night: Night) -> Text {
+  squares = night.reports.map(report => if report.broken > 0 { "🟥" } else { "🟩" }).join("")
+  "The Musk Ox Ring: {night.season.title}, night {night.number}\n{squares} {night.score()} points"
+}

@@ -38,3 +38,12 @@ pub fn hold_waves(tab: BrowserTab, take night: Night, count: Int) -> Night {
 
   night
 }
+
+// Loses the first night, by making no swaps.
+pub fn lose(tab: BrowserTab) {
+  for wave in 1..=3 {
+    if wave > 1 { tab.click("Next wave") }
+    tab.click("Stand firm")
+    tab.click("Let them come")
+  }
+}

@@ -1,0 +1,55 @@
+// The dialog that starts a night.
+import widgets/dialog
+import ./game
+import ./night { NightNumber, Season, last_number }
+
+pub view NewNight(on.close) {
+  var season = game.tonight.season
+  var number: NightNumber? = none
+
+  fn begin() {
+    game.start(@season, @number else (1 + Random.below(last_number)))
+    on.close()
+  }
+
+  <dialog.Dialog aria-label="Choose a night" on.close={on.close()}>
+    <h2>"Choose a night"</h2>
+    <form on.submit={begin()}>
+      <div class="seasons" role="radiogroup" aria-label="Season">
+        for choice in Season.all key choice {
+          <label>
+            <input
+              type="radio"
+              name="season"
+              aria-label={choice.title}
+              checked={@season == choice}
+              on.change={@season = choice}
+            />
+            <span>
+              <b>{choice.title}</b>
+              <small>"{choice.waves} waves, {choice.calves} calves, {choice.hints} hints"</small>
+            </span>
+            if game.best_in(choice) is some(best) { <span class="badge">"Best {best}"</span> }
+          </label>
+        }
+      </div>
+      <label>
+        "Night number"
+        <input
+          inputmode="numeric"
+          aria-label="Night number"
+          placeholder="Leave blank for a surprise"
+          value={edit @number}
+        />
+        <small>"A friend who enters the same number starts with the same ring."</small>
+      </label>
+      if not game.tonight.is_over() and not game.tonight.reports.is_empty() {
+        <p class="warning">"This gives up the night that you're playing."</p>
+      }
+      <footer>
+        <button type="button" on.click={on.close()}>"Cancel"</button>
+        <button class="primary">"Begin"</button>
+      </footer>
+    </form>
+  </dialog.Dialog>
+}
