@@ -1,7 +1,7 @@
 import widgets/dialog
-import widgets/shortcuts
 import widgets/toasts
 import ./game
+import ./keys
 import ./masthead { Masthead }
 import ./panel { Tally, Turn }
 import ./places { Places }
@@ -16,25 +16,8 @@ live dawn = if game.tonight.stage() == :dawn {
   0.4 * F64(game.tonight.wave_number() - 1) / F64(game.tonight.season.waves)
 }
 
-type Shortcut = undo | put_back
-
-const commands: List<shortcuts.Command<Shortcut>> = [
-  shortcuts.Command { id: Shortcut.undo, label: "Undo a swap", keys: "mod+z" },
-  shortcuts.Command { id: Shortcut.put_back, label: "Put an ox back", keys: "escape" },
-]
-
-var listener = shortcuts.Listener()
-
-fn press(event: KeyEvent) {
-  shortcut = @listener.press(event, commands) else return
-  match shortcut {
-    :undo => game.play(:undo)
-    :put_back => game.put_back()
-  }
-}
-
 view Page() {
-  <main class="dark" on.keydown={press(event)}>
+  <main class="dark" on.keydown={keys.press(event)}>
     <Sky dawn={@dawn}/>
     <header><Masthead/></header>
     <div class="field"><Scene/><Places/></div>

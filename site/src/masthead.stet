@@ -1,9 +1,11 @@
 // The title, and the buttons that open each dialog.
 import icons { Icon }
 import ./game
+import ./help { Help }
 import ./new_night { NewNight }
+import ./word_finder { WordFinder }
 
-pub type Sheet = new_night
+pub type Sheet = help | words | new_night
 
 var showing: Sheet? = none
 
@@ -13,9 +15,17 @@ pub view Masthead() {
   <h1>"The Musk Ox Ring"</h1>
   <p>"{game.tonight.season.title} · night {game.tonight.number}"</p>
   <div class="tools">
+    <button class="small" on.click={open(:help)}><Icon name={icons.book_open}/>"Rules"</button>
+    <button class="small" on.click={open(:words)}><Icon name={icons.search}/>"Words"</button>
     <button class="small" on.click={open(:new_night)}>
       <Icon name={icons.moon_star}/>"New night"
     </button>
   </div>
-  if @showing == :new_night { <NewNight on.close={@showing = none}/> }
+  if @showing is some(sheet) {
+    match sheet {
+      :help => <Help on.close={@showing = none}/>
+      :words => <WordFinder on.close={@showing = none}/>
+      :new_night => <NewNight on.close={@showing = none}/>
+    }
+  }
 }

@@ -1,0 +1,12 @@
+import test_tabs { css, open_tab }
+import ./wall
+import ./words
+
+test "the example in the help is what the rules would give" with test_tabs {
+  tab = open_tab("/")
+  tab.click("Rules")
+  strengths = wall.strengths(words.listed, "HEATDGLMNPRI".bytes)
+  expect tab.texts(css("dialog circle + text[x]")) == strengths[..3].map(it => "{it}")
+  tab.click("Back to the herd")
+  expect tab.count(css("dialog")) == 0
+}

@@ -1,0 +1,12 @@
+import test_tabs { css, open_tab }
+
+test "the finder says whether a word counts, and lists those that contain it" with test_tabs {
+  tab = open_tab("/")
+  tab.click("Words")
+  expect tab.count(css("dialog li")) == 300
+  tab.type("Letters", " herd ")
+  expect tab.is_visible("HERD counts. 3 words with HERD.")
+  expect tab.texts(css("dialog li")) == ["HERD", "HERDS", "HERDING"]
+  tab.type("Letters", "wolf")
+  expect tab.is_visible("WOLF isn't listed. 0 words with WOLF.")
+}
