@@ -11,8 +11,12 @@
   --pale: #b9c7e6;
 }
 
-.card { padding: 1rem; border: 1px solid #ffffff1f; background: #0b1433e6; }
+.card { padding: 0.85rem 1rem; border: 1px solid #ffffff1f; background: #0b1433e6; }
 dialog, .toast { background: #111c42; }
+dialog h2 { color: var(--gold); font-family: var(--font-heading); font-size: 1.5rem; }
+button:not(.primary, .danger, .plain) { background: #24386b; }
+button:not(.primary, .danger, .plain):enabled:hover { background: #314a8a; }
+html, main, input:not([type="radio"]) { background: #0b1433; }
 li { margin: 0; }
 
 @media (prefers-reduced-motion: reduce) {

@@ -20,4 +20,7 @@ header { grid-area: header; }
     gap: 0.5rem;
     padding: 0.5rem;
   }
+
+  .field { margin-inline: -0.5rem; }
+  .side { gap: 0.5rem; }
 }

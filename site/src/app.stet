@@ -13,7 +13,7 @@ import ./strip { Strip }
 live dawn = if game.tonight.stage() == :dawn {
   1.0
 } else {
-  0.4 * F64(game.tonight.wave_number() - 1) / F64(game.tonight.season.waves)
+  0.2 * F64(game.tonight.wave_number() - 1) / F64(game.tonight.season.waves)
 }
 
 view Page() {
@@ -21,7 +21,7 @@ view Page() {
     <Sky dawn={@dawn}/>
     <header><Masthead/></header>
     <div class="field"><Scene/><Places/></div>
-    <div class="side"><Tally/><Turn/><Strip/></div>
+    <div class="side"><Tally/><Strip/><Turn/></div>
     <dialog.ConfirmDialog/>
     <toasts.ToastList/>
   </main>

@@ -1,4 +1,5 @@
-import test_tabs { css, open_tab }
+import test_tabs { BrowserTab, css, open_tab }
+import ./geometry { Point }
 
 with test_tabs
 
@@ -9,4 +10,39 @@ test "the first screen shows the words, the strength of each join, and the wolf"
   expect tab.texts(css(".join")).join(" ") == "1 0 2 2 2 1 1 0/1 0 1 2 2"
   expect tab.attribute(css(".wolf"), "data-join") == "7"
   expect tab.count(css(".ox")) == 18 and tab.count(css(".ox.resting")) == 6
+}
+
+test "the ring is drawn clockwise, with the wolf outside the join that it will attack" {
+  tab = open_tab("/")
+  for place in 0..12 {
+    (ox, button) = (middle(tab, ".ox[data-index='{place}']"), middle(tab, "#place-{place}"))
+    expect (ox.x - button.x).abs() < 10.0 and (ox.y - button.y).abs() < 10.0
+  }
+
+  // Places 7 and 8 are at seven and eight o'clock.
+  (seven, eight) = (middle(tab, "#place-7"), middle(tab, "#place-8"))
+  (badge, wolf) = (middle(tab, ".attacked"), middle(tab, ".wolf"))
+  expect wolf.x < eight.x < badge.x < seven.x < middle(tab, "#place-0").x
+  expect eight.y < badge.y < seven.y < wolf.y
+}
+
+fn middle(tab: BrowserTab, selector: Str) -> Point {
+  box = tab.bounding_box(css(selector))
+  Point { x: box.x + box.width / 2.0, y: box.y + box.height / 2.0 }
+}
+
+test "the page fits a small phone" {
+  tab = open_tab("/")
+  tab.resize(320, 640)
+  for part in ["header", ".field", ".side", ".strip", ".turn"] {
+    box = tab.bounding_box(css(part))
+    expect box.x >= 0.0 and box.x + box.width <= 320.0
+  }
+}
+
+test "random play never breaks the page or loses an ox" {
+  set_time_limit(2m)
+  tab = open_tab("/")
+  tab.run_random_steps(80)
+  expect tab.texts(css(".ox")).join("") == "AADEEEGHILMNOPRSTT"
 }

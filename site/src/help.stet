@@ -48,7 +48,7 @@ view Example() {
         width={360 - start * 120}
         height="28"
         rx="14"
-        fill="hsl({hue_of(word)} 52% 30%)"
+        fill="hsl({hue_of(word)} 55% 38%)"
       />
       <text x={180 + start * 60} y={-64 - start * 34}>{word}</text>
     }

@@ -2,8 +2,6 @@ h1 { margin: 0; color: #fff8e8; font-size: 2.4rem; line-height: 1.1; }
 p { margin: 0 0 0.6rem; color: #e4ecff; }
 
 .tools { display: flex; flex-wrap: wrap; gap: 0.3rem; }
-button { border-color: #ffffff1f; background: #0b1433e6; }
-button:hover { background: #24386b; }
 button:not(.icon) { flex: 1 0 auto; }
 
 @media (max-width: 56rem) {

@@ -54,7 +54,7 @@ fn next_step(wave: Wave, picked: Place?) -> Text {
     return "The wolves would still get through. Undo a swap, and try for other words."
   }
 
-  "Pick two oxen to swap them. Spell words clockwise across each red join, one for every wolf."
+  "Guard the calves! Pick two oxen to swap. One clockwise word across a join stops one wolf."
 }
 
 fn outcome(night: Night) -> Text {

@@ -7,8 +7,17 @@ const inner_radius = 272.0
 const room = 78.0
 const widest_lane = 24.0
 
-// A word keeps its color wherever it's shown.
-pub fn hue_of(word: Str) -> Int { word.bytes.sum(letter => Int(letter) * 47) % 360 }
+// Red and green are left out, since they mean that a join will break or hold.
+table hue_for_length(length: Int) -> Int {
+  3    => 205
+  4    => 262
+  5    => 305
+  6    => 24
+  else => 232
+}
+
+// A word keeps its color wherever it's shown. Its first letter sets it a little apart from others.
+pub fn hue_of(word: Str) -> Int { hue_for_length(word.size) + Int(word[0]) % 3 * 9 }
 
 pub view Ribbons(readings: [Reading]) {
   live laid = geometry.ribbons(readings)
@@ -35,7 +44,7 @@ view Band(ribbon: Ribbon, width: F64) {
   path = if is_low { arc(to, from, radius) } else { arc(from, to, radius) }
   id = start * ring_size + word.size
 
-  <g class="ribbon" style.color="hsl({hue_of(word)} 52% 30%)">
+  <g class="ribbon" style.color="hsl({hue_of(word)} 55% 38%)">
     <path id="ribbon-{id}" d={path} fill="none" stroke="currentColor" stroke-width={half * 2.0}/>
     <polygon points={tip.map(corner => corner.pair()).join(" ")} fill="currentColor"/>
     <text font-size={width * 0.74} dy="0.36em">

@@ -9,7 +9,11 @@ svg { display: block; width: 100%; overflow: visible; user-select: none; }
 .ox.lifted { visibility: hidden; }
 .halo { fill: var(--gold); stroke: white; stroke-width: 3; }
 
-.calf.lost { opacity: 0; translate: 0 -70px; transition: opacity 0.8s 0.7s, translate 0.8s 0.7s; }
+.calf { scale: 1.15; transition: opacity 0.8s 0.6s, translate 0.8s 0.6s; }
+.calf.lost { opacity: 0; }
+.calf.lost > g { translate: 0 -70px; transition: translate 0.8s 0.6s; }
+.dawn .calf > g { animation: frolic 0.4s ease-out 24 alternate; }
+.dawn .trail, .dawn .pack { opacity: 0; transition: opacity 1s 1.2s; }
 
 .trail { fill: var(--breaks); opacity: 0.22; transition: fill 0.4s; }
 .attacked { fill: var(--breaks); stroke: white; stroke-width: 2.5; transition: fill 0.4s; }
@@ -22,7 +26,7 @@ svg { display: block; width: 100%; overflow: visible; user-select: none; }
 
 /* Each wolf is given --run-x and --run-y, the way from where it waits to its join. */
 .wolf { animation: prowl 0.9s ease-out backwards; }
-.charged .wolf { animation: break-through 1.2s ease-in-out forwards; }
+.charged .wolf { animation: break-through 1.5s ease-in-out forwards; }
 .charged .wolf.held { animation-name: bounce-off; }
 
 @keyframes prowl {
@@ -31,11 +35,20 @@ svg { display: block; width: 100%; overflow: visible; user-select: none; }
 
 @keyframes break-through {
   20% { translate: calc(var(--run-x) * -0.08) calc(var(--run-y) * -0.08); }
-  60%, to { translate: calc(var(--run-x) * 1.4) calc(var(--run-y) * 1.4); }
+  60% { translate: calc(var(--run-x) * 1.7) calc(var(--run-y) * 1.7); }
+  to { translate: calc(var(--run-x) * 0.45) calc(var(--run-y) * 0.45); }
 }
 
 @keyframes bounce-off {
   20% { translate: calc(var(--run-x) * -0.08) calc(var(--run-y) * -0.08); }
   45% { translate: calc(var(--run-x) * 0.75) calc(var(--run-y) * 0.75); rotate: 0deg; opacity: 1; }
   to { rotate: -385deg; opacity: 0.55; }
+}
+
+@keyframes frolic {
+  to { translate: 0 -16px; }
+}
+
+@media (max-width: 34rem) {
+  .join > * { scale: 1.25; }
 }

@@ -15,6 +15,7 @@ pub view Scene() {
     role="img"
     aria-label="The herd in its ring"
     class.charged={game.tonight.has_charged}
+    class.dawn={game.tonight.stage() == :dawn}
   >
     <Snow/>
     for pack in game.packs { <Trail pack={pack}/> }
@@ -49,12 +50,12 @@ view Snow() {
 }
 
 view Calves() {
-  count = game.tonight.season.calves
+  safe = game.tonight.calves()
 
-  for calf in 0..count {
-    at = geometry.calf_point(calf, count)
-    <g transform="translate({at.x} {at.y}) scale(1.15)">
-      <g class="calf" class.lost={calf >= game.tonight.calves()}><CalfFigure/></g>
+  for calf in 0..game.tonight.season.calves {
+    at = geometry.calf_point(calf, safe)
+    <g class="calf" class.lost={calf >= safe} style.translate="{at.x}px {at.y}px">
+      <g style.animation-delay="{calf * 170}ms"><CalfFigure/></g>
     </g>
   }
 }
@@ -110,7 +111,7 @@ view Wolves(pack: Pack) {
 
   for wolf in 0..pack.wolves {
     at = geometry.wolf_point(pack.join, wolf, pack.wolves)
-    <g transform="translate({at.x} {at.y})">
+    <g class="pack" transform="translate({at.x} {at.y})">
       <g
         class="wolf"
         class.held={game.held.has(pack)}

@@ -17,6 +17,7 @@ button {
   text-align: center;
 }
 
+button:disabled { opacity: 0.85; }
 button[aria-pressed="true"] { background: var(--gold); translate: 0 -4px; }
 
 .threat {
