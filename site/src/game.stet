@@ -5,6 +5,7 @@ import ./geometry { Point }
 import ./herd { Place, Swap }
 import ./night { Move, Night, NightNumber, Season }
 import ./records { Records }
+import ./sound
 import ./wall
 import ./wave { wall_of }
 import ./words
@@ -36,9 +37,12 @@ pub fn best_in(season: Season) -> Int? { @scores.value.best_in(season) }
 
 pub fn play(move: Move) {
   put_back()
+  before = copy @tonight
   @saved.change(it => it.play(move))
   played = copy @tonight
+  if played == before { return }
   if played.is_over() { @scores.change(it => it.add(played)) }
+  if move == :charge { sound.charge(played.wave.holds()) } else { sound.chime(@readings.size) }
 }
 
 pub fn next_wave() { @saved.change(it => it.next_wave()) }

@@ -3,6 +3,7 @@ import icons { Icon }
 import ./game
 import ./help { Help }
 import ./new_night { NewNight }
+import ./sound
 import ./word_finder { WordFinder }
 
 pub type Sheet = help | words | new_night
@@ -19,6 +20,14 @@ pub view Masthead() {
     <button class="small" on.click={open(:words)}><Icon name={icons.search}/>"Words"</button>
     <button class="small" on.click={open(:new_night)}>
       <Icon name={icons.moon_star}/>"New night"
+    </button>
+    <button
+      class="small icon"
+      aria-label="Sound"
+      aria-pressed={sound.is_on}
+      on.click={sound.toggle()}
+    >
+      <Icon name={if sound.is_on { icons.volume_2 } else { icons.volume_x }}/>
     </button>
   </div>
   if @showing is some(sheet) {
