@@ -26,6 +26,7 @@ AERIAL
 AERIE
 AERIES
 AGAIN
+AGAPE
 AGATE
 AGATES
 AGE
@@ -109,6 +110,7 @@ AMID
 AMIDST
 AMIGO
 AMIGOS
+AMINO
 AMONG
 AMP
 AMPED
@@ -123,8 +125,12 @@ ANGERED
 ANGERS
 ANGLE
 ANGLED
+ANGLER
+ANGLERS
 ANGLES
 ANGST
+ANIMAL
+ANIMALS
 ANIME
 ANIMES
 ANISE
@@ -138,6 +144,7 @@ ANTELOPES
 ANTES
 ANTHEM
 ANTHEMS
+ANTI
 ANTLER
 ANTLERS
 ANTS
@@ -152,6 +159,7 @@ APHIDS
 APING
 APRON
 APRONS
+APSE
 APT
 ARDENT
 ARE
@@ -191,6 +199,7 @@ ASPEN
 ASPHALT
 ASTER
 ASTERN
+ASTIR
 ASTRAL
 ASTRIDE
 ATE
@@ -388,6 +397,7 @@ DOPERS
 DOPES
 DOPING
 DORM
+DORMANT
 DORMS
 DORSAL
 DOSE
@@ -515,6 +525,8 @@ EMOTES
 EMOTING
 EMPIRE
 EMPIRES
+EMPTIED
+EMPTIES
 ENAMEL
 ENAMELS
 END
@@ -694,6 +706,8 @@ GOALIE
 GOALIES
 GOALS
 GOAT
+GOATEE
+GOATEES
 GOATS
 GOD
 GODS
@@ -821,6 +835,7 @@ HARMS
 HARP
 HARPED
 HARPING
+HARPIST
 HARPS
 HART
 HARTS
@@ -857,6 +872,7 @@ HEARD
 HEARS
 HEARSE
 HEART
+HEARTEN
 HEARTS
 HEAT
 HEATED
@@ -888,6 +904,8 @@ HELPERS
 HELPING
 HELPS
 HEM
+HEMLINE
+HEMLINES
 HEMP
 HEMS
 HEN
@@ -926,6 +944,7 @@ HINTED
 HINTS
 HIP
 HIPS
+HIPSTER
 HIRE
 HIRED
 HIRES
@@ -952,6 +971,9 @@ HOLE
 HOLED
 HOLES
 HOLING
+HOLSTER
+HOMAGE
+HOMAGES
 HOME
 HOMED
 HOMER
@@ -979,7 +1001,9 @@ HORSE
 HOSE
 HOSED
 HOSING
+HOSPITAL
 HOST
+HOSTA
 HOSTAGE
 HOSTEL
 HOSTILE
@@ -1188,6 +1212,9 @@ LIENS
 LIES
 LIGHT
 LIGHTED
+LIGHTEN
+LIGHTER
+LIGHTERS
 LIGHTS
 LIME
 LIMED
@@ -1288,6 +1315,8 @@ MAGPIE
 MAGPIES
 MAGS
 MAID
+MAIDEN
+MAIDENS
 MAIDS
 MAIL
 MAILED
@@ -1303,7 +1332,11 @@ MALTS
 MAN
 MANAGE
 MANAGED
+MANAGER
+MANAGERS
 MANAGES
+MANATEE
+MANATEES
 MANE
 MANES
 MANGA
@@ -1334,6 +1367,8 @@ MARE
 MARES
 MARGIN
 MARGINS
+MARINE
+MARINES
 MARLIN
 MARLINS
 MARS
@@ -1354,6 +1389,8 @@ MASTERING
 MAT
 MATE
 MATED
+MATERIAL
+MATERIALS
 MATES
 MATH
 MATHS
@@ -1383,11 +1420,14 @@ MEATS
 MEDAL
 MEDALS
 MEDIA
+MEDIAL
 MEDIAN
 MEDIANS
 MEDIATE
 MEDIATES
 MEET
+MEETING
+MEETINGS
 MEETS
 MEGA
 MEH
@@ -1433,6 +1473,8 @@ METERED
 METERING
 METERS
 METES
+METHOD
+METHODS
 METING
 METRE
 METRES
@@ -1471,6 +1513,8 @@ MINORS
 MINT
 MINTED
 MINTS
+MIRAGE
+MIRAGES
 MIRE
 MIRED
 MIRES
@@ -1479,6 +1523,7 @@ MISER
 MISO
 MIST
 MISTED
+MISTER
 MITE
 MITER
 MITERS
@@ -1529,6 +1574,8 @@ MOPEDS
 MOPES
 MOPING
 MOPS
+MORAINE
+MORAINES
 MORAL
 MORALE
 MORALES
@@ -1573,6 +1620,8 @@ NAP
 NAPE
 NAPES
 NAPS
+NASAL
+NATAL
 NEAR
 NEARED
 NEAREST
@@ -1629,6 +1678,7 @@ NORTH
 NOSE
 NOSED
 NOSH
+NOSTRIL
 NOT
 NOTE
 NOTED
@@ -1639,6 +1689,7 @@ OARS
 OAT
 OATH
 OATHS
+OATMEAL
 OATS
 ODE
 ODES
@@ -1723,6 +1774,8 @@ PAGED
 PAGER
 PAGERS
 PAGES
+PAGODA
+PAGODAS
 PAID
 PAIL
 PAILS
@@ -1799,6 +1852,7 @@ PASTA
 PASTE
 PASTED
 PASTEL
+PASTIME
 PASTING
 PASTOR
 PAT
@@ -1813,6 +1867,8 @@ PATIENT
 PATIENTS
 PATIO
 PATIOS
+PATRIOT
+PATRIOTS
 PATROL
 PATROLS
 PATRON
@@ -1860,6 +1916,7 @@ PELTED
 PELTING
 PELTS
 PEN
+PENAL
 PENS
 PENT
 PEON
@@ -1918,6 +1975,8 @@ PIGEON
 PIGEONS
 PIGLET
 PIGLETS
+PIGMENT
+PIGMENTS
 PIGS
 PILE
 PILED
@@ -1932,6 +1991,8 @@ PINES
 PING
 PINGED
 PINGS
+PINHOLE
+PINHOLES
 PINS
 PINT
 PINTO
@@ -1969,6 +2030,7 @@ PLANTED
 PLANTER
 PLANTERS
 PLANTS
+PLASMA
 PLASTER
 PLASTERED
 PLASTERING
@@ -2049,6 +2111,7 @@ POSING
 POSIT
 POSITED
 POST
+POSTAGE
 POSTED
 POSTER
 POSTING
@@ -2075,6 +2138,8 @@ PREHEATING
 PREHEATS
 PRELATE
 PRELATES
+PRELIM
+PRELIMS
 PREMISE
 PRESENT
 PRESET
@@ -2096,6 +2161,7 @@ PRIMES
 PRINT
 PRINTED
 PRINTS
+PRISM
 PRISON
 PRO
 PROD
@@ -2114,6 +2180,7 @@ PROTEINS
 PROTEST
 PROTESTED
 PROTESTING
+PSALM
 PSI
 RAD
 RADIO
@@ -2164,6 +2231,7 @@ RATE
 RATED
 RATES
 RATING
+RATINGS
 RATIO
 RATION
 RATIONED
@@ -2176,6 +2244,8 @@ RATTLED
 RATTLES
 RATTLING
 READ
+READING
+READINGS
 READS
 REAL
 REALM
@@ -2206,8 +2276,11 @@ REGAL
 REGALE
 REGALED
 REGALES
+REGIME
+REGIMES
 REGION
 REGIONS
+REHANG
 REHEAT
 REHEATED
 REHEATING
@@ -2222,6 +2295,8 @@ RELATE
 RELATED
 RELATES
 RELATING
+RELATION
+RELATIONS
 RELEASE
 RELEASED
 RELEASING
@@ -2406,6 +2481,7 @@ SALTED
 SALTING
 SAMPLE
 SAMPLED
+SAMPLER
 SAMPLING
 SAND
 SANDAL
@@ -2423,11 +2499,14 @@ SATING
 SATIRE
 SEA
 SEAL
+SEALANT
 SEALED
 SEALER
 SEALING
 SEAM
+SEAMAN
 SEAMED
+SEAMEN
 SEAMING
 SEAPORT
 SEAR
@@ -2443,6 +2522,7 @@ SEDGE
 SEE
 SEED
 SEEDING
+SEEDLING
 SEEM
 SEEMED
 SEEMING
@@ -2472,6 +2552,7 @@ SERPENT
 SET
 SETTLE
 SETTLED
+SETTLER
 SETTLING
 SHADE
 SHADING
@@ -2505,12 +2586,15 @@ SHEET
 SHELTER
 SHELTERED
 SHELTERING
+SHERPA
 SHIED
 SHIM
 SHIN
 SHINE
 SHINED
+SHINGLE
 SHIP
+SHIPMENT
 SHIRE
 SHIRT
 SHOAL
@@ -2533,6 +2617,7 @@ SHRIMP
 SHRINE
 SIDE
 SIDLE
+SIEGE
 SIGH
 SIGHED
 SIGHT
@@ -2541,15 +2626,19 @@ SIGN
 SIGNAL
 SIGNALED
 SIGNED
+SIGNET
 SILENT
 SILO
 SILT
+SIMPLE
+SIMPLER
 SIN
 SINE
 SING
 SINGE
 SINGED
 SINGER
+SINGLE
 SIP
 SIR
 SIRE
@@ -2597,6 +2686,7 @@ SLITHER
 SLITHERED
 SLOE
 SLOG
+SLOGAN
 SLOP
 SLOPE
 SLOPED
@@ -2673,6 +2763,7 @@ SPA
 SPADE
 SPAM
 SPAN
+SPANIEL
 SPAR
 SPARE
 SPARED
@@ -2695,6 +2786,7 @@ SPILT
 SPIN
 SPINAL
 SPINE
+SPINET
 SPIRAL
 SPIRALED
 SPIRE
@@ -2704,8 +2796,10 @@ SPITED
 SPLAT
 SPLEEN
 SPLINT
+SPLINTER
 SPOIL
 SPOILED
+SPOILER
 SPOILT
 SPONGE
 SPONGED
@@ -2716,6 +2810,7 @@ SPORTING
 SPOT
 SPRAIN
 SPRAINED
+SPRANG
 SPRAT
 SPREAD
 SPREE
@@ -2735,12 +2830,15 @@ STALE
 STALER
 STAMP
 STAMPED
+STAMPEDE
 STAMPING
 STAND
 STAPLE
 STAPLED
+STAPLER
 STAPLING
 STAR
+STARDOM
 STARE
 STARED
 STARING
@@ -2776,11 +2874,13 @@ STEM
 STEP
 STEREO
 STERN
+STIGMA
 STILT
 STING
 STINGER
 STINT
 STINTED
+STIPEND
 STIR
 STOAT
 STOLE
@@ -2791,6 +2891,7 @@ STOMPED
 STONE
 STONED
 STOP
+STORAGE
 STORE
 STORED
 STORING
@@ -2925,6 +3026,8 @@ TEEMED
 TEEMING
 TEEMS
 TEEN
+TEENAGER
+TEENAGERS
 TEENS
 TEES
 TEETER
@@ -2938,6 +3041,8 @@ TEETHING
 TEMP
 TEMPER
 TEMPERS
+TEMPLATE
+TEMPLATES
 TEMPLE
 TEMPLES
 TEMPO
@@ -2951,6 +3056,8 @@ TEN
 TEND
 TENDER
 TENDERS
+TENDRIL
+TENDRILS
 TENDS
 TENET
 TENETS
@@ -2960,6 +3067,7 @@ TENS
 TENSE
 TENSED
 TENSER
+TENSILE
 TENT
 TENTH
 TENTHS
@@ -2967,6 +3075,8 @@ TENTS
 TEPID
 TERM
 TERMED
+TERMINAL
+TERMINALS
 TERMING
 TERMS
 TERN
@@ -2991,6 +3101,7 @@ THEATRES
 THEE
 THEIR
 THEIRS
+THEIST
 THEM
 THEME
 THEMES
@@ -3032,6 +3143,7 @@ THRONE
 THRONES
 TIARA
 TIARAS
+TIDAL
 TIDE
 TIDES
 TIE
@@ -3044,6 +3156,8 @@ TIGERS
 TIGHT
 TIGHTEN
 TIGHTER
+TILDE
+TILDES
 TILE
 TILED
 TILES
@@ -3092,6 +3206,8 @@ TOASTER
 TOASTING
 TOE
 TOED
+TOENAIL
+TOENAILS
 TOES
 TOGA
 TOGAS
@@ -3108,6 +3224,7 @@ TOME
 TOMES
 TOMS
 TON
+TONAL
 TONE
 TONED
 TONER
@@ -3175,6 +3292,8 @@ TREND
 TRENDS
 TRIAD
 TRIADS
+TRIAGE
+TRIAGES
 TRIAL
 TRIALS
 TRIANGLE
@@ -3189,6 +3308,10 @@ TRIO
 TRIOS
 TRIP
 TRIPE
+TRIPLE
+TRIPLES
+TRIPOD
+TRIPODS
 TRIPS
 TRITE
 TROD
@@ -3196,3 +3319,4 @@ TROPE
 TROPES
 TROT
 TROTS
+TSAR
