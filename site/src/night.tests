@@ -1,3 +1,5 @@
+import ./helpers { herd_of }
+
 fn hold(edit night: Night) {
   for swap in copy night.wave.answer { night.play(:swap(swap)) }
   night.play(:charge)
@@ -46,3 +48,17 @@ test "hints run out" {
 
 expect Night(:winter, 7) == Night(:winter, 7)
 expect Night(:winter, 7).wave != Night(:winter, 8).wave
+
+test "a report counts each wolf that's turned back, and each join that breaks" {
+  answer: List<Swap> = [Swap { first: 0, second: 6 }, Swap { first: 2, second: 11 }]
+  plan = wave.Plan {
+    packs: [wave.Pack { join: 0, wolves: 3 }, wave.Pack { join: 2, wolves: 2 }],
+    answer,
+  }
+
+  var faced = Wave.of(herd_of("GTNREDSHMPLA OEEIAT"), plan) else panic("the plan is unfair")
+  expect report_on(faced).broken == 2
+  faced.play_answer()
+  expect report_on(faced) == Report { held: 2, broken: 0, wolves_turned: 5, wall: 18 }
+  expect report_on(faced).points() == 68
+}

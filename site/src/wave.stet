@@ -49,9 +49,23 @@ fn are_well_formed(packs: [Pack]) -> Bool {
     and every at in 1..packs.size { packs[at - 1].join < packs[at].join }
 }
 
+spec fn is_named(at: Int, swaps: [Swap]) -> Bool {
+  swaps.any(swap => swap.first == at or swap.second == at)
+}
+
 pub fn after_swaps(opening: Herd, swaps: [Swap]) -> Herd {
+  // An ox that no swap names stays where it is.
+  claim every at in 0..herd_size { is_named(at, swaps) or result.oxen[at] == opening.oxen[at] }
+
   var moved = copy opening
-  for swap in swaps { moved.swap(swap) }
+  for done, swap in swaps {
+    invariant every at in 0..herd_size {
+      is_named(at, swaps[..done]) or moved.oxen[at] == opening.oxen[at]
+    }
+
+    moved.swap(swap)
+  }
+
   moved
 }
 
@@ -66,6 +80,7 @@ pub type Wave {
   claim are_at_weakest(@packs, @opening)
   claim @swaps.size <= max_swaps
   // The player is never given a wave that can't be held.
+  // allow(slow-guard): A wave has at most three packs and two swaps.
   claim @answer.size <= max_swaps and are_all_held(@packs, after_swaps(@opening, @answer))
 
 pub Wave is Json

@@ -42,3 +42,13 @@ test "an ox that withstands packs on both sides goes inside once" {
 }
 
 test "nobody rests after a join breaks" { expect spell(wave_at([0, 1]).rested()) == bare }
+
+test "where one join holds and the next breaks, only the oxen at the first rest" {
+  var wave = wave_at([0, 1])
+
+  // LAST wraps across join 0, and ends there.
+  wave.swap(Swap { first: 0, second: 6 })
+  wave.swap(Swap { first: 2, second: 7 })
+  expect spell(wave.herd()) == "STHREDGNMPLA OEEIAT" and wave.held().map(it => it.join) == [0]
+  expect spell(wave.rested()) == "OEHREDGNMPLA EIATST"
+}
