@@ -104,6 +104,8 @@ pub fn Herd.after_rest(self, places: [Place]) -> Herd {
   var rested = self
   for done, tired in places {
     invariant every at in 0..done { rested.oxen[herd_size - done + at] == @oxen[places[at]] }
+
+    // Each place so far has gone to the next ox in line.
     invariant every at in 0..done { rested.oxen[places[at]] == @oxen[ring_size + at] }
     invariant every at in ring_size..herd_size - done { rested.oxen[at] == @oxen[at + done] }
     invariant every at in 0..ring_size { places[..done].has(at) or rested.oxen[at] == @oxen[at] }

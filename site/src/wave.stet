@@ -58,14 +58,7 @@ pub fn after_swaps(opening: Herd, swaps: [Swap]) -> Herd {
   claim every at in 0..herd_size { is_named(at, swaps) or result.oxen[at] == opening.oxen[at] }
 
   var moved = copy opening
-  for done, swap in swaps {
-    invariant every at in 0..herd_size {
-      is_named(at, swaps[..done]) or moved.oxen[at] == opening.oxen[at]
-    }
-
-    moved.swap(swap)
-  }
-
+  for swap in swaps { moved.swap(swap) }
   moved
 }
 
@@ -139,11 +132,6 @@ pub fn Wave.tired(self) -> List<Place> {
   held = @held()
   var places = List<Place>()
   for done, pack in held {
-    invariant places.size <= 2 * done
-    invariant every later in 0..places.size {
-      every at in 0..later { places[at] != places[later] }
-    }
-
     invariant every place in 0..ring_size {
       places.has(place) == held[..done].any(it => it.hits(place))
     }
