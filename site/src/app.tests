@@ -26,6 +26,19 @@ test "the ring is drawn clockwise, with the wolf outside the join that it will a
   expect eight.y < badge.y < seven.y < wolf.y
 }
 
+test "a ribbon runs from its first letter to its last" {
+  tab = open_tab("/")
+
+  // SHE goes over the top, from eleven o'clock to an arrowhead just short of one.
+  expect tab.attribute(css("#ribbon-135"), "d") == "M-138.1 -248.2 A284 284 0 0 1 128.9 -253.0"
+}
+
+test "the next ox to step out is at the left of the line" {
+  tab = open_tab("/")
+  expect tab.texts(css(".ox[data-index='12']")) == ["N"]
+  expect middle(tab, ".ox[data-index='12']").x < middle(tab, ".ox[data-index='13']").x
+}
+
 fn middle(tab: BrowserTab, selector: Str) -> Point {
   box = tab.bounding_box(css(selector))
   Point { x: box.x + box.width / 2.0, y: box.y + box.height / 2.0 }

@@ -22,6 +22,9 @@ test "a join that holds scores, and its oxen rest while the next in line step ou
   expect tab.is_visible(
     "You scored 10 for wolves and 12 for the wall. Now T and E must rest, and N and O step out."
   )
+  expect tab.is_visible(
+    "The best safe ring had a wall of 30, and met the wolves with GAP, GAPE and GAPES."
+  )
   tab.click("Next wave")
   expect drawn_ring(tab) == "HEAGEDINOAPS"
   expect tab.texts(css(".ox.resting")).join("") == "ELMRTT"
@@ -37,6 +40,7 @@ test "the player is asked before a join breaks, and it costs a calf" {
   tab.click("Stand firm")
   tab.click("Let them come")
   expect tab.is_visible("You scored 0 for wolves and 14 for the wall. 1 calf bolted into the dark.")
+  expect tab.is_visible("GAP, GAPE and GAPES would have held.")
   expect tally(tab) == ["1 of 5", "2", "14", "14"] and tab.count(css(".calf.lost")) == 1
   tab.click("Next wave")
   expect drawn_ring(tab) == "HEAGEDITEPAS"
@@ -84,7 +88,13 @@ test "a hint names words, and a second one spells them in place of the player's 
 test "holding every wave brings the dawn, and the score adds up" {
   set_time_limit(2m)
   tab = open_tab("/")
-  _ = hold_waves(tab, Night(:autumn, 26), 5)
+  last = hold_waves(tab, Night(:autumn, 26), 4)
+  expect last.wave.packs.any(pack => pack.wolves > 1)
+  for pack in last.wave.packs {
+    expect tab.count(css(".wolf[data-join='{pack.join}']")) == pack.wolves
+  }
+
+  _ = hold_waves(tab, last, 1)
   expect tab.is_visible("You kept 3 of 3 calves safe, for 150 more points.")
   points = tab.texts(css(".turn li b")).filter_map(text => text.to_int())
   expect points.size == 5 and tally(tab)[3] == "{points.sum() + 150}"
