@@ -62,3 +62,30 @@ test "a report counts each wolf that's turned back, and each join that breaks" {
   expect report_on(faced) == Report { held: 2, broken: 0, wolves_turned: 5, wall: 18 }
   expect report_on(faced).points() == 68
 }
+
+// Friends compare their scores by a night's number, so no later change may deal it differently.
+test "a night's number decides its rings and its wolves" {
+  var night = Night(:polar, 3), dealt = List<Text>()
+  while not night.is_over() {
+    packs = night.wave.packs.map(pack => "{pack.wolves} at {pack.join}").join(", ")
+    dealt.push("{night.wave.opening.letters().utf8_lossy()}: {packs}")
+    hold(edit night)
+    night.next_wave()
+  }
+
+  expect night.score() == 935
+  expect dealt == [
+    "OEIETTAPERMA: 1 at 3",
+    "TEEGHTAPERMA: 2 at 3",
+    "THELNTAPEGMA: 1 at 2, 1 at 9",
+    "THSDGTAPEIOA: 2 at 8, 1 at 9",
+    "THIDGTAPREEA: 1 at 0, 1 at 4",
+    "NLIDMEATREGA: 1 at 0, 1 at 9, 1 at 11",
+    "SOIGMEATRPHE: 1 at 1, 1 at 7, 1 at 9",
+    "HTNGMEADELAE: 2 at 0, 1 at 8, 2 at 9",
+    "RINDMEAGTOPT: 3 at 6, 2 at 7",
+    "GIRDMESHEOPT: 2 at 3, 2 at 8, 1 at 11",
+    "TIRELTSHAAPN: 2 at 6, 2 at 8, 1 at 11",
+    "GIRPLADOEMEE: 4 at 2, 3 at 3, 1 at 10",
+  ]
+}

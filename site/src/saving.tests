@@ -1,0 +1,30 @@
+import json
+import test_tabs { open_blank_tab }
+import ./night { Night }
+import ./playing { drawn_ring, tally }
+
+// The first version of the page saved these, during night 26 of First Frost.
+const planning: [u8] = embed "saves/planning.json"
+const charged: [u8] = embed "saves/charged.json"
+const dawn: [u8] = embed "saves/dawn.json"
+
+fn summary(saved: [u8]) -> Text {
+  night = json.decode<Night>(saved)
+  "{night.stage().name}, wave {night.wave_number()}, {night.calves()} calves, {night.score()} points"
+}
+
+test "nights that were saved by the first version still load" {
+  expect summary(planning) == "planning, wave 4, 3 calves, 136 points"
+  expect summary(charged) == "charged, wave 3, 1 calves, 110 points"
+  expect summary(dawn) == "dawn, wave 5, 3 calves, 380 points"
+}
+
+test "the page goes on from a night that the first version saved" with test_tabs {
+  tab = open_blank_tab()
+  tab.store(:local, "night", charged.utf8_lossy())
+  tab.visit("/")
+  expect tally(tab) == ["3 of 5", "1", "18", "110"] and drawn_ring(tab) == "HEAPEDITONTM"
+  expect tab.is_visible(
+    "You scored 0 for wolves and 18 for the wall. 2 calves bolted into the dark."
+  )
+}
