@@ -28,3 +28,16 @@ test "the page goes on from a night that the first version saved" with test_tabs
     "You scored 0 for wolves and 18 for the wall. 2 calves bolted into the dark."
   )
 }
+
+// Whether the save still loads once some of its text has been replaced.
+fn loads_with(saved: [u8], before: Str, after: Str) -> Bool {
+  text = saved.utf8_lossy()
+  if not text.contains(before) { panic("the save doesn't have {before}") }
+  json.try_decode<Night>(text.replace(before, after)) is not none
+}
+
+test "a saved night is refused if it has no wolves" {
+  packs = `{"join":10,"wolves":1},{"join":11,"wolves":1}`
+  expect loads_with(planning, packs, packs)
+  expect not loads_with(planning, packs, "")
+}

@@ -15,11 +15,13 @@ pub Pack is Json
 // The packs that a wave should have, and swaps that would hold them all.
 pub data Plan { packs: List<Pack> = [], answer: List<Swap> = [] }
 
+pub spec fn strength(herd: Herd, join: Int) -> Int {
+  words.listed.count(word => wall.spans(word, herd.letters(), join))
+}
+
 pub fn wall_of(herd: Herd) -> List<Int> {
   claim result.size == ring_size
-  claim every join in 0..ring_size {
-    result[join] == words.listed.count(word => wall.spans(word, herd.letters(), join))
-  }
+  claim every join in 0..ring_size { result[join] == strength(herd, join) }
 
   wall.strengths(words.listed, herd.letters())
 }
@@ -44,7 +46,7 @@ fn are_all_held(packs: [Pack], herd: Herd) -> Bool {
 }
 
 fn are_well_formed(packs: [Pack]) -> Bool {
-  packs.size <= max_packs
+  1 <= packs.size <= max_packs
     and packs.all(pack => pack.wolves >= 1)
     and every at in 1..packs.size { packs[at - 1].join < packs[at].join }
 }
@@ -78,10 +80,35 @@ pub type Wave {
 
 pub Wave is Json
 
+pub spec fn would_hold(herd: Herd, packs: [Pack]) -> Bool {
+  every pack in packs { strength(herd, pack.join) >= pack.wolves }
+}
+
+// What a player is owed. This is worded apart from the checks above, so it catches a slip in them.
+pub spec fn is_fair(opening: Herd, packs: [Pack], answer: [Swap]) -> Bool {
+  1 <= packs.size <= 3
+    and (every pack in packs { pack.wolves >= 1 })
+    and (every later in 0..packs.size {
+      every at in 0..later { packs[at].join < packs[later].join }
+    })
+    and (every join in 0..ring_size {
+      (any pack in packs { pack.join == join })
+        or every pack in packs { strength(opening, pack.join) <= strength(opening, join) }
+    })
+    and answer.size <= 2
+    and would_hold(after_swaps(opening, answer), packs)
+}
+
+pub proof fn every_wave_is_fair(wave: Wave) { claim is_fair(wave.opening, wave.packs, wave.answer) }
+
 // Returns none if the plan breaks a rule, so the search that makes plans needs no proof.
 pub fn Wave.of(opening: Herd, plan: Plan) -> Wave? {
+  claim (result is not none) == is_fair(opening, plan.packs, plan.answer)
   claim if result is some(wave) {
-    identical(wave.opening, opening) and wave.packs == plan.packs and wave.swaps.is_empty()
+    identical(wave.opening, opening)
+      and wave.packs == plan.packs
+      and wave.answer == plan.answer
+      and wave.swaps.is_empty()
   }
 
   if not are_well_formed(plan.packs) or not are_at_weakest(plan.packs, opening) { return none }

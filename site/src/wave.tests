@@ -26,6 +26,11 @@ test "a join holds as many wolves as it has words" {
   expect wave.held() == [Pack { join: 0, wolves: 3 }]
 }
 
+test "a plan is refused if it has no wolves" {
+  expect Wave.of(herd_of(bare), Plan { packs: [], answer }) is none
+  expect Wave.of(herd_of(bare), Plan { packs: [Pack { join: 0, wolves: 0 }], answer }) is none
+}
+
 test "a plan is refused if it can't be held, skips a weaker join or attacks a join twice" {
   refuses = [
     Plan { packs: [Pack { join: 0, wolves: 4 }], answer },
