@@ -46,6 +46,10 @@ pub Herd is Json
 
 // Returns none unless the list has every ox exactly once.
 pub fn Herd.of(oxen: List<Ox>) -> Herd? {
+  claim (result is not none)
+    == (oxen.size == herd_size and every ox in Ox.all { oxen.count(other => other == ox) == 1 })
+  claim if result is some(herd) { herd.oxen == oxen }
+
   if oxen.size != herd_size { return none }
   if not Ox.all.all(ox => oxen.count(other => other == ox) == 1) { return none }
   Herd { oxen }
@@ -66,6 +70,20 @@ pub fn Herd.letters(self) -> List<u8> {
 }
 
 pub fn Herd.resting(self) -> [Ox] { @oxen[ring_size..] }
+
+// The same items, once the two that the swap names have traded places.
+pub spec fn traded<T: Exact>(items: [T], swap: Swap) -> [T] {
+  if items.size < ring_size { return items }
+  items.with_item_at(swap.first, items[swap.second]).with_item_at(swap.second, items[swap.first])
+}
+
+// The same after each of these swaps in turn.
+pub spec fn rearranged<T: Exact>(items: [T], swaps: [Swap]) -> [T] {
+  claim result.size == items.size
+
+  last = swaps.last() else return items
+  traded(rearranged(items, swaps[..swaps.size - 1]), last)
+}
 
 pub fn Herd.swap(edit self, swap: Swap) {
   claim @oxen[swap.first] == old @oxen[swap.second] and @oxen[swap.second] == old @oxen[swap.first]
@@ -100,6 +118,9 @@ pub fn Herd.after_rest(self, places: [Place]) -> Herd {
   }
 
   claim every place in 0..ring_size { places.has(place) or result.oxen[place] == @oxen[place] }
+  claim every at in ring_size..herd_size - places.size {
+    result.oxen[at] == @oxen[at + places.size]
+  }
 
   var rested = self
   for done, tired in places {

@@ -1,6 +1,6 @@
 // One wave: the wolves gather, the player swaps oxen, and the wolves charge.
 import json { Json }
-import ./herd { Herd, Place, Swap, herd_size, resting_size, ring_size }
+import ./herd { Herd, Place, Swap, herd_size, rearranged, resting_size, ring_size, traded }
 import ./wall { Join, next_place }
 import ./words
 
@@ -56,6 +56,8 @@ spec fn is_named(at: Int, swaps: [Swap]) -> Bool {
 }
 
 pub fn after_swaps(opening: Herd, swaps: [Swap]) -> Herd {
+  claim result.oxen == rearranged(opening.oxen, swaps)
+
   // An ox that no swap names stays where it is.
   claim every at in 0..herd_size { is_named(at, swaps) or result.oxen[at] == opening.oxen[at] }
 
@@ -118,14 +120,27 @@ pub fn Wave.of(opening: Herd, plan: Plan) -> Wave? {
 }
 
 // The herd as it stands now.
-pub fn Wave.herd(self) -> Herd { after_swaps(@opening, @swaps) }
+pub fn Wave.herd(self) -> Herd {
+  claim result.oxen == rearranged(@opening.oxen, @swaps)
 
-pub fn Wave.swaps_left(self) -> Int { max_swaps - @swaps.size }
+  after_swaps(@opening, @swaps)
+}
+
+pub fn Wave.swaps_left(self) -> Int {
+  claim result == 2 - @swaps.size and result >= 0
+
+  max_swaps - @swaps.size
+}
+
+// Whether the waves are the same, apart from what the player has done.
+pub spec fn is_same_attack(a: Wave, b: Wave) -> Bool {
+  identical(a.opening, b.opening) and identical(a.packs, b.packs) and identical(a.answer, b.answer)
+}
 
 pub fn Wave.swap(edit self, swap: Swap) {
-  claim identical(@packs, old @packs) and identical(@opening, old @opening)
+  claim is_same_attack(self, old self)
   claim if old @swaps.size < max_swaps and swap.first != swap.second {
-    @swaps == old @swaps + [swap]
+    @swaps == old @swaps + [swap] and @herd().oxen == traded(old @herd().oxen, swap)
   } else {
     @swaps == old @swaps
   }
@@ -133,9 +148,20 @@ pub fn Wave.swap(edit self, swap: Swap) {
   if @swaps_left() > 0 and swap.first != swap.second { @swaps.push(swap) }
 }
 
-pub fn Wave.undo(edit self) { _ = @swaps.pop() }
+pub fn Wave.undo(edit self) {
+  claim is_same_attack(self, old self)
+  claim @swaps == (old @swaps)[..max(0, old @swaps.size - 1)]
+  claim if old @swaps.last() is some(last) { traded(@herd().oxen, last) == old @herd().oxen }
 
-pub fn Wave.play_answer(edit self) { @swaps = @answer }
+  _ = @swaps.pop()
+}
+
+pub fn Wave.play_answer(edit self) {
+  claim is_same_attack(self, old self)
+  claim @swaps == @answer and @holds()
+
+  @swaps = @answer
+}
 
 // The packs that the ring would turn back if they charged now.
 pub fn Wave.held(self) -> List<Pack> {
@@ -145,7 +171,11 @@ pub fn Wave.held(self) -> List<Pack> {
   @packs.filter(pack => pack.is_held_by(strengths[pack.join]))
 }
 
-pub fn Wave.holds(self) -> Bool { @held().size == @packs.size }
+pub fn Wave.holds(self) -> Bool {
+  claim result == would_hold(@herd(), @packs)
+
+  @held().size == @packs.size
+}
 
 // The places on either side of a join that holds. An ox between two such joins is listed once.
 pub fn Wave.tired(self) -> List<Place> {
@@ -180,6 +210,11 @@ pub fn Wave.rested(self) -> Herd {
 
   claim every place in 0..ring_size {
     @tired().has(place) or result.oxen[place] == @herd().oxen[place]
+  }
+
+  // Those who stay inside move up the line, and keep their order.
+  claim every at in ring_size..herd_size - @tired().size {
+    result.oxen[at] == @herd().oxen[at + @tired().size]
   }
 
   @herd().after_rest(@tired())
