@@ -1,8 +1,8 @@
 // A whole game: one wave after another, until dawn comes or no calf is left.
 import json { Json }
 import random
-import ./herd { Herd, Swap }
-import ./wave { Wave, wall_of }
+import ./herd { Herd, Swap, ring_size, traded }
+import ./wave { Wave, is_same_attack, strength, wall_of }
 import ./wolves
 
 pub const points_per_wolf = 10
@@ -32,8 +32,22 @@ pub Report is Json
 
 pub fn Report.points(self) -> Int { Int(@wolves_turned) * points_per_wolf + @wall }
 
+// The joins that have fewer words than wolves, as the ring stands.
+pub spec fn joins_broken(wave: Wave) -> Int {
+  wave.packs.count(pack => strength(wave.herd(), pack.join) < pack.wolves)
+}
+
+pub spec fn wolves_turned(wave: Wave) -> Int {
+  wave.packs.filter(pack => strength(wave.herd(), pack.join) >= pack.wolves).sum(it => it.wolves)
+}
+
 fn report_on(wave: Wave) -> Report {
+  claim result.broken == joins_broken(wave) and result.held + result.broken == wave.packs.size
+  claim result.wolves_turned == wolves_turned(wave) and result.wall == wall_of(wave.herd()).sum()
+
   held = wave.held()
+  prove held.size == wave.packs.count(pack => strength(wave.herd(), pack.join) >= pack.wolves)
+  prove identical(held, wave.packs.filter(pack => strength(wave.herd(), pack.join) >= pack.wolves))
   Report {
     held: u8(held.size),
     broken: u8(wave.packs.size - held.size),
@@ -61,6 +75,11 @@ fn opening_herd(edit rng: random.Rng) -> Herd {
 }
 
 pub fn Night.new(season: Season, number: NightNumber) -> Night {
+  claim result.season == season and result.number == number
+  claim result.stage() == :planning and result.wave_number() == 1 and result.wave.swaps.is_empty()
+  claim result.calves() == season.calves and result.score() == 0
+  claim result.hints_left == season.hints and result.help == :nothing
+
   var rng = random.new(number)
   wave = wolves.gather(opening_herd(edit rng), wolves.threat_of(1), edit rng)
   Night { season, number, wave, hints_left: season.hints }
@@ -73,12 +92,20 @@ pub fn Night.wave_number(self) -> Int {
 }
 
 pub fn Night.stage(self) -> Stage {
+  claim (result == :planning) == not @has_charged
+  claim (result == :scattered) == (@has_charged and @calves() == 0)
+  claim (result == :dawn) == (@has_charged and @calves() > 0 and @wave_number() >= @season.waves)
+
   if not @has_charged { return :planning }
   if @calves() == 0 { return :scattered }
   if @reports.size >= @season.waves { :dawn } else { :charged }
 }
 
-pub fn Night.is_over(self) -> Bool { @stage() is :dawn | :scattered }
+pub fn Night.is_over(self) -> Bool {
+  claim result == (@has_charged and (@calves() == 0 or @wave_number() >= @season.waves))
+
+  @stage() is :dawn | :scattered
+}
 
 pub fn Night.score(self) -> Int {
   bonus = if @stage() == :dawn { @calves() * points_per_calf } else { 0 }
@@ -90,11 +117,55 @@ pub type Move = swap(Swap) | undo | hint | charge
 
 pub fn Night.play(edit self, move: Move) {
   // The wolves never switch, whatever the player does.
-  claim identical(@wave.packs, old @wave.packs) and identical(@wave.opening, old @wave.opening)
+  claim is_same_attack(@wave, old @wave)
+  claim @season == old @season and @number == old @number and @wave_number() == old @wave_number()
   claim if old @has_charged { identical(self, old self) }
 
   // No calf is lost unless a charge breaks a join.
   claim if move != :charge or @wave.holds() { @calves() == old @calves() }
+  claim if move != :charge {
+    @has_charged == old @has_charged and @reports == old @reports and @score() == old @score()
+  }
+
+  claim if not old @has_charged and move is :swap(swap) {
+    if old @wave.swaps.size < 2 and swap.first != swap.second {
+      @wave.swaps == old @wave.swaps + [swap]
+        and @wave.herd().oxen == traded(old @wave.herd().oxen, swap)
+    } else {
+      @wave.swaps == old @wave.swaps
+    }
+  }
+
+  claim if not old @has_charged and move == :undo {
+    @wave.swaps == (old @wave.swaps)[..max(0, old @wave.swaps.size - 1)]
+  }
+
+  // A charge meets the ring as the player left it. Each join that breaks costs one calf.
+  claim if not old @has_charged and move == :charge {
+    @has_charged
+      and @wave.swaps == old @wave.swaps
+      and @calves() == max(0, old @calves() - joins_broken(@wave))
+  }
+
+  // It scores 10 for each wolf turned back, plus the wall, and 50 for each calf if it brings dawn.
+  claim if not old @has_charged and move == :charge {
+    @score()
+      == old @score()
+        + 10 * wolves_turned(@wave)
+        + wall_of(@wave.herd()).sum()
+        + (if @stage() == :dawn { 50 * @calves() } else { 0 })
+  }
+
+  // A wave's first hint moves nothing, and its second leaves a ring that holds. Each costs one.
+  claim if not old @has_charged and move == :hint and (old @hints_left > 0 or old @help == :swaps) {
+    match old @help {
+      :nothing => @help == :words and @hints_left == old @hints_left - 1 and @wave == old @wave
+      :words => @help == :swaps and @hints_left == old @hints_left - 1 and @wave.holds()
+      :swaps => @help == :swaps and @hints_left == old @hints_left and @wave.holds()
+    }
+  } else {
+    @help == old @help and @hints_left == old @hints_left and (move != :hint or @wave == old @wave)
+  }
 
   if @has_charged { return }
   match move {
@@ -124,6 +195,13 @@ pub fn Night.next_wave(edit self) {
   claim if old @stage() == :charged {
     identical(@wave.opening, old @wave.rested()) and @wave.swaps.is_empty()
   }
+
+  claim if old @stage() == :charged {
+    @stage() == :planning and @wave_number() == old @wave_number() + 1 and @help == :nothing
+  }
+
+  claim @season == old @season and @number == old @number and @reports == old @reports
+  claim @calves() == old @calves() and @score() == old @score() and @hints_left == old @hints_left
 
   if @stage() != :charged { return }
   coming = @reports.size + 1
