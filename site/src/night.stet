@@ -2,7 +2,7 @@
 import json { Json }
 import random
 import ./herd { Herd, Swap, ring_size, traded }
-import ./wave { Wave, is_same_attack, strength, wall_of }
+import ./wave { Pack, Wave, is_same_attack, max_pack_size, max_packs, strength, wall_of }
 import ./wolves
 
 pub const points_per_wolf = 10
@@ -26,11 +26,24 @@ pub type Stage = planning | charged | dawn | scattered
 pub type Help = nothing | words | swaps
 pub Help is Json
 
+table hints_spent_on(help: Help) -> Int {
+  :nothing => 0
+  :words   => 1
+  :swaps   => 2
+}
+
 // What came of one charge. `held` and `broken` count joins, and `wall` is the strength of them all.
 pub data Report { held: u8, broken: u8, wolves_turned: u8, wall: u16 }
 pub Report is Json
 
 pub fn Report.points(self) -> Int { Int(@wolves_turned) * points_per_wolf + @wall }
+
+// The ring of an earlier wave is gone, so this is all that can be asked of its report.
+fn Report.is_possible(self) -> Bool {
+  1 <= Int(@held) + @broken <= max_packs
+    and @held <= @wolves_turned <= Int(@held) * max_pack_size
+    and @wolves_turned <= @wall
+}
 
 // The joins that have fewer words than wolves, as the ring stands.
 pub spec fn joins_broken(wave: Wave) -> Int {
@@ -41,13 +54,35 @@ pub spec fn wolves_turned(wave: Wave) -> Int {
   wave.packs.filter(pack => strength(wave.herd(), pack.join) >= pack.wolves).sum(it => it.wolves)
 }
 
+// Each wolf that's turned back met a word of its own, since no two packs share a join.
+proof fn wall_outnumbers(held: [Pack], strengths: [Int]) {
+  require every it in strengths { it >= 0 }
+  require every pack in held { pack.join < strengths.size and pack.wolves <= strengths[pack.join] }
+  require every later in 0..held.size {
+    every at in 0..later { held[at].join < held[later].join }
+  }
+
+  claim held.sum(pack => pack.wolves) <= strengths.sum()
+
+  if held.last() is some(last) {
+    wall_outnumbers(held[..held.size - 1], strengths[..last.join])
+    prove strengths[..last.join + 1].sum() == strengths[..last.join].sum() + strengths[last.join]
+    prove strengths[last.join + 1..].sum() >= 0
+  }
+}
+
 fn report_on(wave: Wave) -> Report {
   claim result.broken == joins_broken(wave) and result.held + result.broken == wave.packs.size
   claim result.wolves_turned == wolves_turned(wave) and result.wall == wall_of(wave.herd()).sum()
+  claim result.is_possible()
+  claim never panics
 
   held = wave.held()
   prove held.size == wave.packs.count(pack => strength(wave.herd(), pack.join) >= pack.wolves)
   prove identical(held, wave.packs.filter(pack => strength(wave.herd(), pack.join) >= pack.wolves))
+  prove every pack in held { 1 <= pack.wolves <= max_pack_size }
+  prove held.size <= held.sum(pack => pack.wolves) <= held.size * max_pack_size
+  proof wall_outnumbers(held, wall_of(wave.herd()))
   Report {
     held: u8(held.size),
     broken: u8(wave.packs.size - held.size),
@@ -55,6 +90,8 @@ fn report_on(wave: Wave) -> Report {
     wall: u16(wall_of(wave.herd()).sum()),
   }
 }
+
+fn calves_lost(reports: [Report]) -> Int { reports.sum(report => Int(report.broken)) }
 
 pub type Night {
   pub readonly season: Season,
@@ -65,6 +102,17 @@ pub type Night {
   pub readonly help: Help = :nothing,
   pub readonly hints_left: Size,
 }
+  // A saved night is refused unless its parts agree in these ways.
+  claim if @has_charged {
+    1 <= @reports.size <= @season.waves
+  } else {
+    @reports.size < @season.waves
+  }
+  claim @reports.all(report => report.is_possible())
+  claim if @has_charged { @reports.last() == report_on(@wave) }
+  // No wave begins once the last calf has gone.
+  claim calves_lost(@reports[..@reports.size - Int(@has_charged)]) < @season.calves
+  claim @hints_left + hints_spent_on(@help) <= @season.hints
 
 pub Night is Json
 
@@ -85,16 +133,23 @@ pub fn Night.new(season: Season, number: NightNumber) -> Night {
   Night { season, number, wave, hints_left: season.hints }
 }
 
-pub fn Night.calves(self) -> Int { max(0, @season.calves - @reports.sum(it => Int(it.broken))) }
+pub fn Night.calves(self) -> Int {
+  claim 0 <= result <= @season.calves
+  claim @has_charged or result > 0
+
+  max(0, @season.calves - calves_lost(@reports))
+}
 
 pub fn Night.wave_number(self) -> Int {
+  claim 1 <= result <= @season.waves
+
   if @has_charged { @reports.size } else { @reports.size + 1 }
 }
 
 pub fn Night.stage(self) -> Stage {
   claim (result == :planning) == not @has_charged
-  claim (result == :scattered) == (@has_charged and @calves() == 0)
-  claim (result == :dawn) == (@has_charged and @calves() > 0 and @wave_number() >= @season.waves)
+  claim (result == :scattered) == (@calves() == 0)
+  claim (result == :dawn) == (@has_charged and @calves() > 0 and @wave_number() == @season.waves)
 
   if not @has_charged { return :planning }
   if @calves() == 0 { return :scattered }
@@ -102,12 +157,14 @@ pub fn Night.stage(self) -> Stage {
 }
 
 pub fn Night.is_over(self) -> Bool {
-  claim result == (@has_charged and (@calves() == 0 or @wave_number() >= @season.waves))
+  claim result == (@calves() == 0 or (@has_charged and @wave_number() == @season.waves))
 
   @stage() is :dawn | :scattered
 }
 
 pub fn Night.score(self) -> Int {
+  claim never panics
+
   bonus = if @stage() == :dawn { @calves() * points_per_calf } else { 0 }
   @reports.sum(report => report.points()) + bonus
 }
@@ -184,6 +241,8 @@ pub fn Night.can_hint(self) -> Bool { @hints_left > 0 or @help == :swaps }
 
 // A wave's first hint names the words to make, and its second makes them.
 fn Night.take_hint(edit self) {
+  proved require not @has_charged
+
   if not @can_hint() { return }
   if @help != :swaps { @hints_left -= 1 }
   @help = if @help == :nothing { :words } else { :swaps }

@@ -41,3 +41,50 @@ test "a saved night is refused if it has no wolves" {
   expect loads_with(planning, packs, packs)
   expect not loads_with(planning, packs, "")
 }
+
+test "a saved night is refused if it has charged, and has no report of that charge" {
+  fresh = json.encode(Night(:autumn, 26))
+  expect not loads_with(fresh, `"has_charged":false`, `"has_charged":true`)
+  expect not loads_with(planning, `"has_charged":false`, `"has_charged":true`)
+  expect not loads_with(charged, `"wall":18`, `"wall":19`)
+  expect not loads_with(charged, `"broken":2`, `"broken":1`)
+  expect not loads_with(dawn, `"wolves_turned":3`, `"wolves_turned":4`)
+}
+
+test "a saved night is refused if it goes on past dawn, or past its last calf" {
+  expect not loads_with(dawn, `"has_charged":true`, `"has_charged":false`)
+  expect not loads_with(
+    dawn,
+    `"reports":[`,
+    `"reports":[{"held":1,"broken":0,"wolves_turned":1,"wall":9},`,
+  )
+
+  first = `"held":1,"broken":0,"wolves_turned":1`
+  saved = each(planning, charged, dawn)
+  expect loads_with(saved, first, `"held":0,"broken":2,"wolves_turned":0`)
+  expect not loads_with(saved, first, `"held":0,"broken":3,"wolves_turned":0`)
+}
+
+test "a saved night is refused if no wave could have left one of its reports" {
+  report = each(
+    `"held":0,"broken":0,"wolves_turned":0,"wall":30`,
+    `"held":4,"broken":0,"wolves_turned":4,"wall":30`,
+    `"held":1,"broken":0,"wolves_turned":0,"wall":30`,
+    `"held":1,"broken":0,"wolves_turned":5,"wall":30`,
+    `"held":1,"broken":0,"wolves_turned":1,"wall":0`,
+  )
+  expect not loads_with(planning, `"held":1,"broken":0,"wolves_turned":1,"wall":30`, report)
+}
+
+test "a saved night is refused if it has more hints than it should" {
+  expect not loads_with(planning, `"hints_left":4`, `"hints_left":5`)
+  expect not loads_with(charged, `"hints_left":3`, `"hints_left":4`)
+  expect not loads_with(charged, `"help":"words"`, `"help":"swaps"`)
+}
+
+test "the page starts a new night in place of one that it refuses" with test_tabs {
+  tab = open_blank_tab()
+  tab.store(:local, "night", charged.utf8_lossy().replace(`"wall":18`, `"wall":19`))
+  tab.visit("/")
+  expect tally(tab) == ["1 of 5", "3", "14", "0"] and drawn_ring(tab) == "HEAGEDITEPAS"
+}

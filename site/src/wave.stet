@@ -8,6 +8,7 @@ pub const max_swaps = 2
 
 // A pack tires at most two oxen, so with this many there's always a fresh ox for each tired one.
 pub const max_packs = resting_size / 2
+pub const max_pack_size = 4
 
 pub data Pack { key join: Join, wolves: Int }
 pub Pack is Json
@@ -47,7 +48,7 @@ fn are_all_held(packs: [Pack], herd: Herd) -> Bool {
 
 fn are_well_formed(packs: [Pack]) -> Bool {
   1 <= packs.size <= max_packs
-    and packs.all(pack => pack.wolves >= 1)
+    and packs.all(pack => 1 <= pack.wolves <= max_pack_size)
     and every at in 1..packs.size { packs[at - 1].join < packs[at].join }
 }
 
@@ -89,7 +90,7 @@ pub spec fn would_hold(herd: Herd, packs: [Pack]) -> Bool {
 // What a player is owed. This is worded apart from the checks above, so it catches a slip in them.
 pub spec fn is_fair(opening: Herd, packs: [Pack], answer: [Swap]) -> Bool {
   1 <= packs.size <= 3
-    and (every pack in packs { pack.wolves >= 1 })
+    and (every pack in packs { 1 <= pack.wolves <= 4 })
     and (every later in 0..packs.size {
       every at in 0..later { packs[at].join < packs[later].join }
     })

@@ -3,9 +3,7 @@ import random { Rng }
 import ./herd { Herd, ring_size }
 import ./search { Defense }
 import ./wall { Join }
-import ./wave { Pack, Plan, Wave, max_swaps, wall_of }
-
-pub const max_pack_size = 4
+import ./wave { Pack, Plan, Wave, max_pack_size, max_swaps, wall_of }
 
 // The most packs and wolves that a wave may have. Wolves stop coming sooner if one more would leave
 // the player fewer than `answers` rings that hold.
