@@ -6,9 +6,7 @@ import ./herd { Place, Swap }
 import ./night { Move, Night, NightNumber, Season }
 import ./records { Records }
 import ./sound
-import ./wall
-import ./wave { wall_of }
-import ./words
+import ./wave { readings_of, wall_of }
 
 // This night opens with words that overlap and words that wrap, so it shows a newcomer both.
 const first_night = 26
@@ -21,7 +19,7 @@ live scores = storage.slot("records", Records {})
 pub live tonight = @saved.value
 pub live standing = @tonight.wave.herd()
 pub live strengths = wall_of(@standing)
-pub live readings = wall.readings(words.listed, @standing.letters())
+pub live readings = readings_of(@standing)
 pub live packs = @tonight.wave.packs
 pub live held = @tonight.wave.held()
 

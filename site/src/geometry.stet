@@ -63,6 +63,17 @@ fn share_a_join(a: Reading, b: Reading) -> Bool {
 
 // Longer words go nearer the ring, so that the ribbons stack up like a wall.
 pub fn ribbons(readings: [Reading]) -> List<Ribbon> {
+  claim is_permutation(result.map(ribbon => ribbon.reading), readings)
+
+  // No ribbon hides another.
+  claim every later in 0..result.size {
+    every at in 0..later {
+      result[at].lane != result[later].lane or every join in 0..ring_size {
+        not (result[at].reading.crosses(join) and result[later].reading.crosses(join))
+      }
+    }
+  }
+
   var laid = List<Ribbon>()
   for reading in readings.sorted_by(it => -it.word.size) {
     var lane = 0

@@ -30,6 +30,8 @@ pub table Ox | title: Str | letter: u8 {
 
 pub Ox is Json
 
+pub fn is_worn_once(letter: u8) -> Bool { Ox.all.count(ox => ox.letter == letter) == 1 }
+
 // A place in the ring, counted clockwise from the top.
 pub type Place = Int where 0 <= it < ring_size
 
@@ -43,6 +45,17 @@ pub type Herd { pub readonly oxen: List<Ox> }
   claim every ox in Ox.all { @oxen.count(other => other == ox) == 1 }
 
 pub Herd is Json
+
+pub proof fn no_ox_stands_twice(herd: Herd, at: Int, later: Int) {
+  require 0 <= at < later < herd_size
+  claim herd.oxen[at] != herd.oxen[later]
+
+  ox = herd.oxen[at]
+  prove herd.oxen[..later].count(other => other == ox) >= 1
+  prove herd.oxen.count(other => other == ox) == 1
+  prove herd.oxen[later..].count(other => other == ox) == 0
+  prove herd.oxen[later..][0] != ox
+}
 
 // Returns none unless the list has every ox exactly once.
 pub fn Herd.of(oxen: List<Ox>) -> Herd? {

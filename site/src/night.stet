@@ -57,7 +57,10 @@ pub spec fn wolves_turned(wave: Wave) -> Int {
 // Each wolf that's turned back met a word of its own, since no two packs share a join.
 proof fn wall_outnumbers(held: [Pack], strengths: [Int]) {
   require every it in strengths { it >= 0 }
-  require every pack in held { pack.join < strengths.size and pack.wolves <= strengths[pack.join] }
+  require every pack in held {
+    pack.join < strengths.size and pack.wolves <= strengths[pack.join]
+  }
+
   require every later in 0..held.size {
     every at in 0..later { held[at].join < held[later].join }
   }

@@ -4,6 +4,7 @@ import widgets/dialog
 import ./ending { Ending }
 import ./game
 import ./phrases
+import ./wall { words_across }
 import ./wave { Pack, max_swaps }
 
 pub view Tally() {
@@ -33,7 +34,7 @@ pub view Turn() {
 }
 
 view PackRow(pack: Pack) {
-  across = game.readings.filter(it => it.crosses(pack.join)).map(it => it.word)
+  across = words_across(game.readings, pack.join)
   is_held = game.held.has(pack)
 
   <li class.held={is_held}>

@@ -2,8 +2,7 @@
 import ./herd { Herd, Place }
 import ./night { Night, points_per_calf, points_per_wolf }
 import ./wall { Join, next_place }
-import ./wave { Wave, after_swaps, wall_of }
-import ./words
+import ./wave { Wave, after_swaps, readings_of, wall_of }
 
 fn in_prose(items: [Text]) -> Text {
   if items.size < 2 { return items.join("") }
@@ -81,7 +80,7 @@ pub fn hint_label(night: Night) -> Text {
 
 // The words that the wave's answer lays across the attacked joins.
 pub fn answer_words(wave: Wave) -> Text {
-  found = wall.readings(words.listed, after_swaps(wave.opening, wave.answer).letters())
+  found = readings_of(after_swaps(wave.opening, wave.answer))
   in_prose(found.filter(it => wave.packs.any(pack => it.crosses(pack.join))).map(it => it.word))
 }
 

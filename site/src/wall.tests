@@ -26,3 +26,13 @@ test "a join's strength is the number of readings shown across it" (seed: u16) {
     expect strength == shown.count(it => it.crosses(join))
   }
 }
+
+test "a word that crosses a join twice counts once, though no herd can spell such a ring" {
+  expect words_in("TEMPLATEMPLA").count(word => word == "TEMPLATE") == 2
+  expect strengths(["TEMPLATE"], "TEMPLATEMPLA".bytes) == List.filled(12, 1)
+}
+
+test "a word that's in the ring twice strengthens both places" {
+  expect words_in("EATLDMEATNPG") == ["EAT", "MEAT", "EAT"]
+  expect strengths(listed, "EATLDMEATNPG".bytes) == [1, 1, 0, 0, 0, 1, 2, 2, 0, 0, 0, 0]
+}

@@ -1,8 +1,13 @@
 // One wave: the wolves gather, the player swaps oxen, and the wolves charge.
 import json { Json }
-import ./herd { Herd, Place, Swap, herd_size, rearranged, resting_size, ring_size, traded }
-import ./wall { Join, next_place }
+import ./herd {
+  Herd, Place, Swap, herd_size, is_worn_once, no_ox_stands_twice, rearranged, resting_size,
+  ring_size, traded,
+}
+import ./wall { Join, Reading, next_place }
 import ./words
+
+part proofs/wave
 
 pub const max_swaps = 2
 
@@ -25,6 +30,28 @@ pub fn wall_of(herd: Herd) -> List<Int> {
   claim every join in 0..ring_size { result[join] == strength(herd, join) }
 
   wall.strengths(words.listed, herd.letters())
+}
+
+// The words to show. As many of them cross each join as its strength.
+pub fn readings_of(herd: Herd) -> List<Reading> {
+  claim every it in result {
+    words.listed.has(it.word) and wall.reads(it.word, herd.letters(), it.start)
+  }
+
+  claim every start in 0..ring_size {
+    every word in words.listed {
+      if wall.reads(word, herd.letters(), start) {
+        result.any(it => it.word == word and it.start == start)
+      }
+    }
+  }
+
+  claim every join in 0..ring_size {
+    result.count(it => wall.covers(it.start, it.word.size, join)) == strength(herd, join)
+  }
+
+  proof crossings_are_strengths(herd)
+  wall.readings(words.listed, herd.letters())
 }
 
 pub fn Pack.is_held_by(self, strength: Int) -> Bool { strength >= @wolves }

@@ -13,3 +13,13 @@ test "every word has three letters or more, and can be spelled in the ring" {
     }
   }
 }
+
+test is_fit {
+  "HERD"          => true
+  "OX"            => false
+  "Herd"          => false
+  "HERD\r"        => false
+  "GRANDMOTHERLY" => false
+  "TEMPLATE"      => true
+  "TEATE"         => false
+}
