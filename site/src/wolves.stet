@@ -73,7 +73,7 @@ pub fn gather(opening: Herd, threat: Threat, edit rng: Rng) -> Wave {
   rng.shuffle(edit order)
   strengths = wall_of(opening)
 
-  var gathering = Gathering { defenses: search.defenses(opening.letters(), max_swaps) }
+  var gathering = Gathering { defenses: search.defenses(opening, max_swaps) }
   for _ in 0..threat.packs { gathering.add_pack(order, strengths, threat.answers) }
 
   // One wolf comes even to a ring whose letters spell very little.
