@@ -130,6 +130,7 @@ pub fn Night.new(season: Season, number: NightNumber) -> Night {
   claim result.stage() == :planning and result.wave_number() == 1 and result.wave.swaps.is_empty()
   claim result.calves() == season.calves and result.score() == 0
   claim result.hints_left == season.hints and result.help == :nothing
+  claim result.wave.has_best_answer()
 
   var rng = random.new(number)
   wave = wolves.gather(opening_herd(edit rng), wolves.threat_of(1), edit rng)
@@ -255,7 +256,9 @@ fn Night.take_hint(edit self) {
 pub fn Night.next_wave(edit self) {
   claim if old @stage() != :charged { identical(self, old self) }
   claim if old @stage() == :charged {
-    identical(@wave.opening, old @wave.rested()) and @wave.swaps.is_empty()
+    identical(@wave.opening, old @wave.rested())
+      and @wave.swaps.is_empty()
+      and @wave.has_best_answer()
   }
 
   claim if old @stage() == :charged {

@@ -2,7 +2,7 @@
 import ./herd { Herd, Place }
 import ./night { Night, points_per_calf, points_per_wolf }
 import ./wall { Join, next_place }
-import ./wave { Wave, after_swaps, readings_of, wall_of }
+import ./wave { Wave, after_swaps, readings_of }
 
 fn in_prose(items: [Text]) -> Text {
   if items.size < 2 { return items.join("") }
@@ -86,10 +86,12 @@ pub fn answer_words(wave: Wave) -> Text {
 
 // Compares what the player did with the best that they could have done.
 pub fn lesson(wave: Wave) -> Text {
-  if not wave.holds() { return "{answer_words(wave)} would have held." }
-  best = wall_of(after_swaps(wave.opening, wave.answer)).sum()
-  if wall_of(wave.herd()).sum() >= best { return "No safe ring had a stronger wall. Well found!" }
-  "The best safe ring had a wall of {best}, and met the wolves with {answer_words(wave)}."
+  match wave.ranking() {
+    :breaks => "{answer_words(wave)} would have held."
+    :unbeaten => "No safe ring had a stronger wall. Well found!"
+    :weaker_than(best) =>
+      "The best safe ring had a wall of {best}, and met the wolves with {answer_words(wave)}."
+  }
 }
 
 pub fn to_share(night: Night) -> Text {

@@ -46,11 +46,13 @@ spec fn are_complete(routes: Routes, letters: [u8], swap_limit: Int) -> Bool {
 fn reachable(letters: [u8], swap_limit: Size) -> Routes {
   proved require letters.size == ring_size
   claim are_right(result, letters, swap_limit) and are_complete(result, letters, swap_limit)
+  claim result.has(letters)
 
   var routes = Routes()
   routes[letters] = []
   for done in 0..swap_limit {
     invariant are_right(routes, letters, done) and are_complete(routes, letters, done)
+    invariant routes.has(letters)
 
     earlier = copy routes
     for ring, route in earlier {
@@ -109,6 +111,7 @@ pub fn defenses(opening: Herd, swap_limit: Size) -> List<Defense> {
   }
 
   // No ring is missed.
+  claim result.size > 0
   claim every swaps: List<Swap> {
     swaps.size > swap_limit
       or any it in result { it.strengths == wall_of(after_swaps(opening, swaps)) }

@@ -131,7 +131,19 @@ pub spec fn is_fair(opening: Herd, packs: [Pack], answer: [Swap]) -> Bool {
 
 pub proof fn every_wave_is_fair(wave: Wave) { claim is_fair(wave.opening, wave.packs, wave.answer) }
 
-// Returns none if the plan breaks a rule, so the search that makes plans needs no proof.
+// No ring that would hold, of those that two swaps can make, has a stronger wall than the answer's.
+pub spec fn is_best(opening: Herd, packs: [Pack], answer: [Swap]) -> Bool {
+  every swaps: List<Swap> {
+    if swaps.size <= 2 and would_hold(after_swaps(opening, swaps), packs) {
+      wall_of(after_swaps(opening, swaps)).sum() <= wall_of(after_swaps(opening, answer)).sum()
+    }
+  }
+}
+
+// This isn't among Wave's claims, since loading a save would then take a whole search.
+pub spec fn Wave.has_best_answer(self) -> Bool { is_best(@opening, @packs, @answer) }
+
+// Returns none if the plan breaks a rule.
 pub fn Wave.of(opening: Herd, plan: Plan) -> Wave? {
   claim (result is not none) == is_fair(opening, plan.packs, plan.answer)
   claim if result is some(wave) {
@@ -203,6 +215,24 @@ pub fn Wave.holds(self) -> Bool {
   claim result == would_hold(@herd(), @packs)
 
   @held().size == @packs.size
+}
+
+// How the player's ring compares with the best that they could have made.
+pub type Ranking = breaks | weaker_than(best: Int) | unbeaten
+
+pub fn Wave.ranking(self) -> Ranking {
+  claim (result == :breaks) == not would_hold(@herd(), @packs)
+  claim if @has_best_answer() and result != :breaks {
+    (result == :unbeaten) == is_best(@opening, @packs, @swaps)
+  }
+
+  claim if result is :weaker_than(best) {
+    best == wall_of(after_swaps(@opening, @answer)).sum() and best > wall_of(@herd()).sum()
+  }
+
+  if not @holds() { return :breaks }
+  best = wall_of(after_swaps(@opening, @answer)).sum()
+  if wall_of(@herd()).sum() >= best { :unbeaten } else { :weaker_than(best) }
 }
 
 // The places on either side of a join that holds. An ox between two such joins is listed once.
