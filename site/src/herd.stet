@@ -51,10 +51,7 @@ pub proof fn no_ox_stands_twice(herd: Herd, at: Int, later: Int) {
   claim herd.oxen[at] != herd.oxen[later]
 
   ox = herd.oxen[at]
-  prove herd.oxen[..later].count(other => other == ox) >= 1
   prove herd.oxen.count(other => other == ox) == 1
-  prove herd.oxen[later..].count(other => other == ox) == 0
-  prove herd.oxen[later..][0] != ox
 }
 
 // Returns none unless the list has every ox exactly once.

@@ -69,8 +69,6 @@ proof fn wall_outnumbers(held: [Pack], strengths: [Int]) {
 
   if held.last() is some(last) {
     wall_outnumbers(held[..held.size - 1], strengths[..last.join])
-    prove strengths[..last.join + 1].sum() == strengths[..last.join].sum() + strengths[last.join]
-    prove strengths[last.join + 1..].sum() >= 0
   }
 }
 

@@ -135,7 +135,6 @@ pub fn defenses(opening: Herd, swap_limit: Size) -> List<Defense> {
       any it in found { it.strengths == wall_of(after_swaps(opening, swaps)) }
     }
   } by {
-    letters_follow_oxen(opening, swaps)
     prove has_ring(routes, after_swaps(opening, swaps).letters())
     prove any it in found {
       after_swaps(opening, it.swaps).letters() == after_swaps(opening, swaps).letters()

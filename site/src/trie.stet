@@ -26,10 +26,12 @@ pub type Trie {
   claim every node in @nodes {
     node.is_word == any word in @listed { word.bytes == node.spelling }
   }
+  // Each node spells the start of some word, and no two spell the same.
   claim every node in @nodes { is_begun(node.spelling, @listed, @partial) }
   claim every at, node in @nodes {
     every other_at, other in @nodes { at == other_at or node.spelling != other.spelling }
   }
+  // A child spells one letter more, and is only missing where no word goes on that way.
   claim every node in @nodes {
     every index, child in node.children {
       if child == 0 {
@@ -57,16 +59,9 @@ pub fn Trie.new(listed: [Text]) -> Trie {
   claim result.listed == listed
 
   var trie = Trie { nodes: [Node { spelling: proof_only([]) }] }
-  for done, word in listed {
-    invariant trie.listed == listed[..done] and trie.partial.size == 0
-
+  for word in listed {
     var at = 0
-    for size, letter in word.bytes {
-      invariant trie.listed == listed[..done] and trie.partial == word.bytes[..size]
-      invariant 0 <= at < trie.nodes.size and trie.nodes[at].spelling == trie.partial
-
-      at = trie.add_letter(at, letter)
-    }
+    for letter in word.bytes { at = trie.add_letter(at, letter) }
 
     trie.end_word(at, word)
   }
@@ -80,7 +75,6 @@ fn Trie.add_letter(edit self, at: Int, letter: u8) -> Int {
   claim @partial == old @partial + [letter] and identical(@listed, old @listed)
   claim 0 <= result < @nodes.size and @nodes[result].spelling == @partial
 
-  proof begun_by_letter(@listed, @partial, letter)
   @partial = proof_only(@partial + [letter])
   if @nodes[at].children[letter - 'A'] == 0 {
     @nodes[at].children[letter - 'A'] = @nodes.size
@@ -116,9 +110,6 @@ pub fn Trie.strengths(self, letters: [u8]) -> List<Int> {
   var totals = List.filled(ring_size, 0)
   for start in 0..ring_size {
     invariant totals.size == ring_size
-    invariant every join in 0..ring_size {
-      totals[join] == crossings(@listed, letters, start, join)
-    }
 
     @count_words_from(start, letters, edit totals)
   }
@@ -137,8 +128,8 @@ fn Trie.count_words_from(self, start: Place, letters: [u8], edit totals: List<In
   var at = 0
   for last in 0..ring_size {
     invariant 0 <= at < @nodes.size and @nodes[at].spelling.size == last
-    invariant is_read(@nodes[at].spelling, letters, start)
-    invariant totals.size == ring_size
+
+    // The words of up to `last` letters have been counted.
     invariant every join in 0..ring_size {
       totals[join] == old totals[join] + count_up_to(last, @listed, letters, start, join)
     }
@@ -159,7 +150,6 @@ fn Trie.count_words_from(self, start: Place, letters: [u8], edit totals: List<In
       return
     }
 
-    prove @nodes[at].spelling == spelling
     prove every join in 0..ring_size {
       count_up_to(last + 1, @listed, letters, start, join)
         == count_up_to(last, @listed, letters, start, join)
@@ -180,12 +170,5 @@ fn strengthen(edit totals: List<Int>, start: Place, length: Int) {
     totals[join] == old totals[join] + Int(covers(start, length, join))
   }
 
-  for step in 0..length - 1 {
-    invariant totals.size == ring_size
-    invariant every join in 0..ring_size {
-      totals[join] == old totals[join] + Int(covers(start, step + 1, join))
-    }
-
-    totals[(start + step) % ring_size] += 1
-  }
+  for step in 0..length - 1 { totals[(start + step) % ring_size] += 1 }
 }

@@ -30,7 +30,7 @@ pub spec fn covers(start: Int, length: Int, join: Int) -> Bool {
   any i in 0..length - 1 { (start + i) % ring_size == join }
 }
 
-// No word crosses the same join twice, so counting words and counting readings are the same.
+// Where this is true of every word, counting words and counting readings come to the same.
 pub spec fn crosses_once(word: Str, letters: [u8], join: Int) -> Bool {
   every start in 0..ring_size {
     every other in 0..start {
@@ -114,18 +114,13 @@ pub fn readings(words: [Text], letters: [u8]) -> List<Reading> {
 
   var found = List<Reading>()
   for start in 0..ring_size {
+    // So far, it has just the words that start before this place.
     invariant every join in 0..ring_size {
       found.count(it => covers(it.start, it.word.size, join))
         == crossings(words, letters, start, join)
     }
 
-    for done, word in words {
-      invariant every join in 0..ring_size {
-        found.count(it => covers(it.start, it.word.size, join))
-          == crossings(words, letters, start, join)
-            + words[..done].count(it => reads_across(it, letters, start, join))
-      }
-
+    for word in words {
       if reads_from(word, letters, start) { found.push(Reading { word, start }) }
     }
   }

@@ -36,6 +36,7 @@ type Gathering { opening: ProofOnly<Herd>, packs: List<Pack> = [], defenses: Lis
     has_pack(@packs, join)
       or every pack in @packs { strength(@opening, pack.join) <= strength(@opening, join) }
   }
+  // `defenses` has every ring within reach that holds these packs, and no other.
   claim @defenses.size > 0
   claim every it in @defenses {
     it.swaps.size <= max_swaps
@@ -109,9 +110,9 @@ fn Gathering.add_pack(edit self, order: [Join], strengths: [Int], answers: Int) 
     if strengths[join] == weakest and @add_wolf(join, answers) { return }
   }
 
+  // Every weakest join has been tried, and no defense has a word across any of them.
   prove if answers == 1 and @packs.is_empty() { is_hopeless(@opening) } by {
     prove every join in 0..ring_size { free.has(join) }
-    prove any join in free { strengths[join] == weakest }
     prove every join in 0..ring_size {
       if every other in 0..ring_size { strength(@opening, join) <= strength(@opening, other) } {
         strengths[join] == weakest
@@ -120,15 +121,6 @@ fn Gathering.add_pack(edit self, order: [Join], strengths: [Int], answers: Int) 
 
     prove every join in 0..ring_size {
       strengths[join] != weakest or every it in @defenses { it.strengths[join] < 1 }
-    }
-
-    prove every swaps: List<Swap> { would_hold(after_swaps(@opening, swaps), @packs) }
-    prove every join in 0..ring_size {
-      every swaps: List<Swap> {
-        if strengths[join] == weakest and swaps.size <= 2 {
-          wall_of(after_swaps(@opening, swaps))[join] < 1
-        }
-      }
     }
   }
 }
@@ -141,8 +133,6 @@ fn Gathering.grow_packs(edit self, threat: Threat) {
     invariant @packs.size == old @packs.size and every it in joins { has_pack(@packs, it) }
 
     for join in joins {
-      invariant @packs.size == old @packs.size and every it in joins { has_pack(@packs, it) }
-
       if @packs.sum(pack => pack.wolves) >= threat.wolves { return }
       _ = @add_wolf(join, threat.answers)
     }

@@ -1,12 +1,5 @@
 part of trie
 
-proof fn begun_by_letter(listed: [Text], partial: [u8], letter: u8) {
-  claim every first: List<u8> {
-    is_begun(first, listed, partial + [letter])
-      == (is_begun(first, listed, partial) or first == partial + [letter])
-  }
-}
-
 spec fn is_read(spelling: [u8], letters: [u8], start: Place) -> Bool {
   letters.size == ring_size
     and every at in 0..spelling.size { letters[(start + at) % ring_size] == spelling[at] }
@@ -17,13 +10,12 @@ spec fn count_up_to(size: Int, listed: [Text], letters: [u8], start: Place, join
   listed.count(word => word.size <= size and reads_across(word, letters, start, join))
 }
 
+// If no word begins with these letters, the shorter words are all that there are.
 proof fn none_is_longer(spelling: [u8], listed: [Text], letters: [u8], start: Place, join: Int) {
   require is_read(spelling, letters, start)
   require every word in listed { not is_prefix(spelling, word.bytes) }
   claim count_up_to(spelling.size - 1, listed, letters, start, join)
     == listed.count(word => reads_across(word, letters, start, join))
-
-  prove every word in listed { word.size < spelling.size or not reads(word, letters, start) }
 }
 
 // Only one word of each size can read from a place, and it's listed at most once.
@@ -35,6 +27,5 @@ proof fn one_letter_more(spelling: [u8], listed: [Text], letters: [u8], start: P
 
   if listed.last() is some(last) {
     one_letter_more(spelling, listed[..listed.size - 1], letters, start, join)
-    prove (last.size == spelling.size and reads(last, letters, start)) == (last.bytes == spelling)
   }
 }

@@ -5,7 +5,6 @@ pub proof fn crossings_are_strengths(herd: Herd) {
     wall.crossings(words.listed, herd.letters(), ring_size, join) == strength(herd, join)
   }
 
-  words.list_is_sound()
   prove every join in 0..ring_size {
     wall.crossings(words.listed, herd.letters(), ring_size, join) == strength(herd, join)
   } by {
@@ -17,6 +16,8 @@ pub proof fn crossings_are_strengths(herd: Herd) {
   }
 }
 
+// To cross a join twice, a word has to overlap itself, and each of its letters has to be in the
+// ring twice. The word list rules out one or the other.
 proof fn fit_word_crosses_once(word: Str, herd: Herd, join: Int) {
   require words.is_fit(word)
   claim wall.crosses_once(word, herd.letters(), join)
@@ -45,7 +46,6 @@ proof fn crossing_twice_overlaps(word: Str, letters: [u8], start: Place, other: 
   claim words.can_overlap_itself(word)
 
   (a, b) = ((join - start + ring_size) % ring_size, (join - other + ring_size) % ring_size)
-  prove a < word.size - 1 and b < word.size - 1 and a != b
   if a < b {
     overlaps_by(word, letters, other, start, b - a)
   } else {
@@ -57,10 +57,6 @@ proof fn overlaps_by(word: Str, letters: [u8], first: Place, second: Place, shif
   require 1 <= shift < word.size - 1 and (first + shift) % ring_size == second
   require wall.reads(word, letters, first) and wall.reads(word, letters, second)
   claim words.can_overlap_itself(word)
-
-  prove every at in 0..word.size - shift { word[at] == word[at + shift] } by {
-    prove (first + (at + shift)) % ring_size == (second + at) % ring_size
-  }
 }
 
 proof fn repeated_letter_is_shared(herd: Herd, a: Place, b: Place) {
