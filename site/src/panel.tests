@@ -1,3 +1,4 @@
+import json
 import test_tabs { BrowserTab, css, open_tab }
 import ./night { Night }
 import ./playing { drawn_ring, hold_waves, lose, swap, tally }
@@ -98,4 +99,51 @@ test "holding every wave brings the dawn, and the score adds up" {
   expect tab.is_visible("You kept 3 of 3 calves safe, for 150 more points.")
   points = tab.texts(css(".turn li b")).filter_map(text => text.to_int())
   expect points.size == 5 and tally(tab)[3] == "{points.sum() + 150}"
+  expect tab.is_visible("380 points") and tab.is_visible("Your best is 380")
+  tab.click("Copy result")
+  expect tab.copied() == "The Musk Ox Ring: First Frost, night 26\n🟩🟩🟩🟩🟩 380 points"
+}
+
+// Opens the page at the eighth wave of a night whose first seven all held, for 315 points.
+fn open_at_three_packs() -> BrowserTab {
+  var night = Night(:polar, 3)
+  for _ in 1..8 {
+    for it in copy night.wave.answer { night.play(:swap(it)) }
+    night.play(:charge)
+    night.next_wave()
+  }
+
+  tab = open_tab("/")
+  tab.store(:local, "night", json.encode(night))
+  tab
+}
+
+test "where two joins hold and one breaks, each is reported and paid for" {
+  tab = open_at_three_packs()
+  swap(tab, 1, 11)
+  expect drawn_ring(tab) == "HENGMEADELAT"
+  tab.click("Stand firm")
+  expect tab.is_visible("1 join will break")
+  tab.click("Let them come")
+  expect tab.is_visible("The wolves broke through") and tally(tab) == ["8 of 12", "4", "17", "372"]
+  expect tab.texts(css(".packs em")) == ["Held", "Broke", "Held"]
+  expect tab.is_visible(
+    "You scored 40 for wolves and 17 for the wall. 1 calf bolted into the dark. Now H, E, L and A must rest, and R, I, T and O step out."
+  )
+
+  // The answer spells HENDMEAGELAT. Its AGE and END are left out, since they meet no wolf.
+  expect tab.texts(css(".lesson")) == ["HEN, GEL, LATH, LATHE, THE and THEN would have held."]
+  tab.click("Next wave")
+  expect drawn_ring(tab) == "RINGMEADETOT" and tab.count(css(".calf.lost")) == 1
+}
+
+test "a night that isn't finished sets no record" {
+  tab = open_at_three_packs()
+  tab.click("Hint (3)")
+  tab.click("Show me (2)")
+  tab.click("Stand firm")
+  expect tab.is_visible("The ring held!")
+  tab.click("New night")
+  expect tab.is_visible("This gives up the night that you're playing.")
+  expect tab.count(css(".seasons .badge")) == 0
 }

@@ -1,0 +1,177 @@
+// Plays the same moves in the game and in a plain version of it, which is written from the rules in
+// the README. The plain one shares the word list, and is told where the wolves are.
+import json
+import test_tabs { BrowserTab, css, open_tab }
+import ./helpers { spell }
+import ./herd { Swap }
+import ./night { Move, Night, Season }
+import ./playing { drawn_joins, drawn_ring, tally }
+import ./wave
+import ./words
+
+// The listed words across each join, found by searching the ring written out twice.
+fn words_by_join(ring: [u8]) -> List<List<Text>> {
+  twice = concat([ring, ring])
+  var across = List.filled(12, List<Text>())
+  for word in words.listed.filter(word => twice.contains(word)) {
+    for start in 0..12 {
+      if not twice[start..].starts_with(word) { continue }
+      for join in start..start + word.size - 1 { across[join % 12].push(word) }
+    }
+  }
+
+  across
+}
+
+// `herd` is the ring's twelve letters and then the six inside, as this wave found them.
+type Plain { herd: List<u8>, swaps: List<Swap> = [], calves: Int, score: Int = 0 }
+
+fn Plain.new(night: Night) -> Plain {
+  herd = night.wave.opening.oxen.map(ox => ox.letter)
+  Plain { herd, calves: night.calves(), score: night.score() }
+}
+
+fn Plain.standing(self) -> List<u8> {
+  var letters = copy @herd
+  for it in @swaps { letters.swap(it.first, it.second) }
+  letters
+}
+
+fn Plain.ring(self) -> Text { @standing()[..12].utf8_lossy() }
+
+fn Plain.swap(edit self, it: Swap) {
+  if @swaps.size < 2 and it.first != it.second { @swaps.push(it) }
+}
+
+fn Plain.charge(edit self, packs: [wave.Pack]) {
+  strengths = words_by_join(@ring()).map(across => across.size)
+  @score += strengths.sum()
+  var tired = List<Int>()
+  for pack in packs {
+    if strengths[pack.join] < pack.wolves {
+      @calves = max(0, @calves - 1)
+      continue
+    }
+
+    @score += 10 * pack.wolves
+    for place in [pack.join, (pack.join + 1) % 12] {
+      if not tired.has(place) { tired.push(place) }
+    }
+  }
+
+  @herd = @standing()
+  @swaps = []
+  for place in tired {
+    @herd.push(@herd[place])
+    @herd[place] = @herd.remove(12)
+  }
+}
+
+// Random swaps seldom hold, so a player may also make the first swap of the answer, or all of it.
+type Step = swap(Swap) | undo | half_answer | answer
+type Turn = List<Step> where it.size <= 3
+
+fn moves_for(step: Step, answer: [Swap]) -> List<Move> {
+  afresh: List<Move> = [:undo, :undo]
+  match step {
+    :swap(it) => [:swap(it)]
+    :undo => [:undo]
+    :half_answer => afresh + answer[..min(1, answer.size)].map(it => Move.swap(it))
+    :answer => afresh + answer.map(it => Move.swap(it))
+  }
+}
+
+test "a night agrees with the plain version, and can be saved after every move" (
+  season: Season,
+  number: night.NightNumber,
+  turns: List<Turn>,
+) {
+  set_time_limit(2m)
+  var played = Night(season, number)
+  var plain = Plain { ..Plain(played), calves: season.calves, score: 0 }
+  for wave_number in 1..=season.waves {
+    steps: List<Step> = turns.get(wave_number - 1) else [:answer]
+    for move in steps.flat_map(step => moves_for(step, played.wave.answer)) {
+      played.play(move)
+      if move is :swap(it) { plain.swap(it) } else { _ = plain.swaps.pop() }
+      expect spell(played.wave.herd()).replace(" ", "").bytes == plain.standing()
+    }
+
+    expect json.try_decode<Night>(json.encode(played)) == played
+    plain.charge(played.wave.packs)
+    played.play(:charge)
+    is_dawn = wave_number == season.waves and plain.calves > 0
+    expect played.calves() == plain.calves
+    expect played.score() == plain.score + if is_dawn { 50 * plain.calves } else { 0 }
+    expect played.is_over() == (is_dawn or plain.calves == 0)
+    expect json.try_decode<Night>(json.encode(played)) == played
+    if played.is_over() { break }
+    played.next_wave()
+    expect spell(played.wave.herd()).replace(" ", "").bytes == plain.standing()
+  }
+}
+
+// Shows this night on the page, and compares all that's drawn of its wave with a plain count.
+fn read_back(tab: BrowserTab, played: Night, plain: Plain) {
+  tab.store(:local, "night", json.encode(played))
+  (ring, packs) = (plain.ring(), played.wave.packs)
+  across = words_by_join(ring)
+  expect drawn_ring(tab) == ring
+  expect tally(tab)[1..] == ["{plain.calves}", "{across.sum(it => it.size)}", "{plain.score}"]
+
+  var badges = across.map(it => "{it.size}"), rows = List<Text>()
+  for pack in packs {
+    (join, count) = (pack.join, across[pack.join].size)
+    holds = count >= pack.wolves
+    badges[join] = "{count}/{pack.wolves}"
+    rows.push("{Char(ring[join])}–{Char(ring[(join + 1) % 12])}")
+    rows.push(
+      "{pack.wolves.with_noun("wolf", "wolves")} against {count.with_noun("word", "words")}"
+    )
+    rows.push(if holds { "Will hold" } else { "Will break" })
+    expect tab.count(css(".wolf[data-join='{join}']")) == pack.wolves
+    expect tab.count(css(".wolf.held[data-join='{join}']")) == if holds { pack.wolves } else { 0 }
+  }
+
+  expect drawn_joins(tab) == badges.join(" ")
+  expect tab.texts(css(".packs :is(b, span, em)")) == rows
+  for at, listed in tab.texts(css(".packs small")) {
+    named = if listed == "Nothing spans this join" {
+      List<Text>()
+    } else {
+      listed.split_text(", ").map(it => "{it}")
+    }
+
+    expect named.sorted() == across[packs[at].join].sorted()
+  }
+
+  holding = packs.count(pack => across[pack.join].size >= pack.wolves)
+  for part in [".trail", ".attacked", ".threat", ".packs li"] {
+    expect tab.count(css(part)) == packs.size and tab.count(css("{part}.held")) == holding
+  }
+
+  // A word of n letters is across n - 1 joins.
+  for part in [".ribbon", ".strip + ul li"] {
+    drawn = tab.texts(css(part)).flat_map(word => List.filled(word.size - 1, word))
+    expect drawn.sorted() == across.flat_map(it => it).sorted()
+  }
+}
+
+test "the page agrees with the plain version at every swap of a long night" with test_tabs {
+  set_time_limit(2m)
+  tab = open_tab("/")
+  var played = Night(:polar, 3)
+  var plain = Plain(played)
+  while not played.is_over() {
+    read_back(tab, played, plain)
+    for it in copy played.wave.answer {
+      played.play(:swap(it))
+      plain.swap(it)
+      read_back(tab, played, plain)
+    }
+
+    plain.charge(played.wave.packs)
+    played.play(:charge)
+    played.next_wave()
+  }
+}
