@@ -145,6 +145,7 @@ fn read_back(tab: BrowserTab, played: Night, plain: Plain) {
     expect named.sorted() == across[packs[at].join].sorted()
   }
 
+  expect tab.texts(css(".threat")).sorted() == packs.map(pack => "{pack.wolves}").sorted()
   holding = packs.count(pack => across[pack.join].size >= pack.wolves)
   for part in [".trail", ".attacked", ".threat", ".packs li"] {
     expect tab.count(css(part)) == packs.size and tab.count(css("{part}.held")) == holding

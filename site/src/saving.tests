@@ -1,5 +1,5 @@
 import json
-import test_tabs { open_blank_tab }
+import test_tabs { css, open_blank_tab }
 import ./night { Night }
 import ./playing { drawn_ring, tally }
 
@@ -24,6 +24,7 @@ test "the page goes on from a night that the first version saved" with test_tabs
   tab.store(:local, "night", charged.utf8_lossy())
   tab.visit("/")
   expect tally(tab) == ["3 of 5", "1", "18", "110"] and drawn_ring(tab) == "HEAPEDITONTM"
+  expect tab.count(css(".calf")) == 3 and tab.count(css(".calf.lost")) == 2
   expect tab.is_visible(
     "You scored 0 for wolves and 18 for the wall. 2 calves bolted into the dark."
   )
