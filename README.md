@@ -19,21 +19,49 @@ It's written in Stet, whose pages are experimental. It has only been tried in Ch
 
 ## The rules that it keeps
 
-These are proved:
+### Proved
+
+The ring and its words:
 
 - No ox is ever duplicated or lost.
-- A join's strength is exactly the number of entries in the word list that span it, including those that wrap around the ring. That no word is listed twice is only tested.
-- The wolves never switch, whatever the player does during a wave.
-- A wave has at most two swaps, and they move no ox but those that they name. Nothing can be swapped or undone after the charge.
-- The oxen on both sides of a join that holds are inside for the next wave. Those at the front of the line inside take their places, and the rest of the ring stays as it was.
-- No move loses a calf, except a charge that breaks a join.
+- A join's strength is exactly the number of listed words that span it, including those that wrap around the ring.
+- The words that the page is given to show are just those that read clockwise, and as many of them cross each join as its strength. Each gets one ribbon, and ribbons that share a join get different lanes.
 
-These are checked each time that a wave is made or loaded, and it's proved that no wave can be made without them. The search that proposes the wolves is only tested.
+A wave:
 
-- The wolves are at the weakest joins of the ring as it stood before the player moved.
-- Some two swaps, or fewer, would hold every attacked join.
+- It has one to three packs, of one to four wolves. They're at the weakest joins of the ring as it stood before the player moved, and some two swaps, or fewer, would hold them all.
+- The wolves never switch, whatever the player does.
+- There are at most two swaps. Each trades the two oxen that it names and moves no other, and undo takes back just the last. Nothing can be swapped or undone after the charge.
+- The oxen on both sides of a join that holds are inside for the next wave. Those at the front of the line take their places, and the rest of the ring and the line keep their order.
+- The "best safe ring" is the strongest of all that hold within two swaps. The player's ring is ranked as unbeaten exactly when it holds and none of those is stronger.
 
-The rest is only tested: that every wave has wolves, that a swap reaches the ring, that a broken join costs a calf, the score, the hints, the "best safe ring", the words that are shown, saving, and all the drawing and controls. The tests run the sound's code, but can't hear it.
+A night:
+
+- Each broken join costs one calf, until there are none, and nothing else costs any.
+- A charge scores 10 for each wolf turned back, plus the wall, and 50 for each calf if it brings the dawn. Nothing else changes the score.
+- The night ends when the last calf goes or the season's last wave has charged, and never before or after.
+- While there are hints left, a wave's first moves nothing, and its second leaves a ring that holds. Each costs one hint, and showing the second again is free.
+- Recording a night keeps the higher of its score and the season's best, and leaves the other seasons alone.
+
+### Where the proofs stop
+
+- They're about the rules' functions, and about calls that return. None says what a view draws, or which move a control makes.
+- The wolves' plan is proved to be fair, unless no two swaps could lay a word across any weakest join. The game couldn't go on from such a ring. A test of all 5,657 sets of letters that can stand in the ring shows that there's none, and it has to pass again when the word list changes.
+- A save that was edited by hand can have a "best safe ring" that holds but isn't the best, since loading doesn't search again. It can also have any earlier reports that look possible.
+
+### Checked as it's built or run
+
+- The build refuses a word list that has a repeat, isn't in order, or has a word that isn't 3 to 12 capitals or could cross one join twice. The proofs rely on that.
+- Each wave is checked against the first rule for a wave above, whenever it's made or loaded.
+- A saved night is refused, and a new one starts, unless its parts agree. Its herd is whole, its reports fit its season, no wave began after the last calf went, the report of a wave that has just charged matches that ring, and it has no more hints than the season allows.
+
+### Only tested
+
+- How many wolves each wave brings within those limits, and that a night's number always deals the same waves.
+- Saving and reloading, including saves from the first version, and that only a finished night sets a record.
+- The sentences, the words that a hint names, the word finder, and all the drawing and controls. The tests run the sound's code, but can't hear it.
+
+site/src/model.tests has a plain version of the game. It's compared with generated nights, and with what the page shows at every swap of a long one.
 
 ## Where the brief is silent
 
@@ -44,6 +72,6 @@ The rest is only tested: that every wave has wolves, that a swap reaches the rin
 
 ## The code
 
-In site/src, the rules are in herd, wall, wave and night. search and wolves decide how many wolves come, and game has the page's state. Most of the other files are views.
+In site/src, the rules are in herd, wall, wave and night. trie, search and wolves decide how many wolves come, and game has the page's state. proofs/ has the longer lemmas, and saves/ has old saves for the tests. Most of the other files are views.
 
 It uses Stet's look, icons, dialog, toasts and shortcuts, and the dragging from extra/sortable. It leaves out Sortable itself, which shifts rows along a list where this game trades two places on a circle. It has no table, so it doesn't use extra/data_table.
