@@ -120,7 +120,14 @@ pub fn readings(words: [Text], letters: [u8]) -> List<Reading> {
         == crossings(words, letters, start, join)
     }
 
-    for word in words {
+    for done, word in words {
+      // Each word that reads from here adds one to the joins that it crosses.
+      invariant every join in 0..ring_size {
+        found.count(it => covers(it.start, it.word.size, join))
+          == crossings(words, letters, start, join)
+            + words[..done].count(it => reads_across(it, letters, start, join))
+      }
+
       if reads_from(word, letters, start) { found.push(Reading { word, start }) }
     }
   }
