@@ -79,3 +79,13 @@ test "a finger can tap or drag" {
   tab.finger_up()
   expect drawn_ring(tab) == "GEAHEPITEDAS"
 }
+
+test "a second click still swaps if the mouse slips a little" {
+  tab = open_tab("/")
+  tab.click("P, Pipaluk")
+  tab.point_at("A, Astrid", 40, 40)
+  tab.pointer_down()
+  tab.point_at("A, Astrid", 46, 40)
+  tab.pointer_up()
+  expect drawn_ring(tab) == "HEAGEDITEAPS" and tab.count(css(".ox.picked")) == 0
+}
