@@ -1,4 +1,4 @@
-import test_tabs { css, open_blank_tab, open_tab }
+import test_tabs { BrowserTab, css, open_blank_tab, open_tab }
 import ./playing { drawn_joins, drawn_ring, swap }
 
 with test_tabs
@@ -88,4 +88,52 @@ test "a second click still swaps if the mouse slips a little" {
   tab.point_at("A, Astrid", 46, 40)
   tab.pointer_up()
   expect drawn_ring(tab) == "HEAGEDITEAPS" and tab.count(css(".ox.picked")) == 0
+}
+
+type Pointer = mouse | finger
+
+// Presses Hilda, moves to a point of the target, and lets go.
+fn press_hilda(tab: BrowserTab, pointer: Pointer, target: Str, x: F64) {
+  match pointer {
+    :mouse => {
+      tab.point_at("H, Hilda", 40, 40)
+      tab.pointer_down()
+      tab.point_at(target, x, 40)
+      tab.pointer_up()
+    }
+    :finger => {
+      tab.finger_down("H, Hilda", 40, 40)
+      tab.finger_move(target, x, 40)
+      tab.finger_up()
+    }
+  }
+}
+
+// The first four letters of the ring, and then those of any oxen that are picked or in the air.
+fn outcome(tab: BrowserTab) -> Text {
+  "{drawn_ring(tab)[..4]}, {tab.texts(css(".ox:is(.picked, .lifted)")).join("")}"
+}
+
+test "a press that stays on its ox is a click, and any other is a drag, whatever was picked" {
+  set_time_limit(2m)
+  pointer = each(Pointer.mouse, Pointer.finger)
+  (picked, after_click) = each(("", "HEAG, H"), ("H, Hilda", "HEAG, "), ("E, Einar", "EHAG, "))
+  tab = open_blank_tab()
+  if pointer == :finger { tab.add_touch_screen() }
+  tab.visit("/")
+
+  for (target, x, expected) in [
+    ("H, Hilda", 40.0, after_click),
+    ("H, Hilda", 46.0, after_click),
+    ("H, Hilda", 28.0, after_click),
+    ("E, Einar", 40.0, "EHAG, "),
+    ("G, Gudrun", 40.0, "GEAH, "),
+    (css("h1"), 40.0, "HEAG, "),
+  ] {
+    tab.press("ctrl+z")
+    expect outcome(tab) == "HEAG, "
+    if not picked.is_empty() { tab.click(picked) }
+    press_hilda(tab, pointer, target, x)
+    expect outcome(tab) == expected
+  }
 }
