@@ -23,11 +23,14 @@ pub live readings = readings_of(@standing)
 pub live packs = @tonight.wave.packs
 pub live held = @tonight.wave.held()
 
-// The ox that's waiting for a partner to swap with, and where it is if it's being dragged.
+// The ox that was clicked, and is waiting for a partner to swap with.
 pub var picked: Place? = none
-pub var carried_to: Point? = none
 
-pub live drop_place = if @carried_to is some(point) { geometry.place_near(point) } else { none }
+// The ox that's being dragged. A click that slips a few pixels starts a drag too.
+pub data Carry { from: Place, to: Point }
+pub var carried: Carry? = none
+
+pub live drop_place = if @carried is some(carry) { geometry.place_near(carry.to) } else { none }
 
 pub fn letter_at(place: Place) -> Text { "{Char(@standing.oxen[place].letter)}" }
 
@@ -50,33 +53,43 @@ pub fn start(season: Season, number: NightNumber) {
   @saved.set(Night(season, number))
 }
 
-pub fn pick_up(place: Place) {
-  if @tonight.has_charged { return }
-  if @tonight.wave.swaps_left() == 0 {
-    toasts.show("Both swaps are used. Undo one to try another.", duration: 3s)
-    return
-  }
-
-  @picked = place
+// Whether an ox can be moved now. If the swaps have run out, this tells the player.
+fn ask_to_move() -> Bool {
+  if @tonight.has_charged { return false }
+  if @tonight.wave.swaps_left() > 0 { return true }
+  toasts.show("Both swaps are used. Undo one to try another.", duration: 3s)
+  false
 }
 
 pub fn put_back() {
   @picked = none
-  @carried_to = none
+  @carried = none
 }
 
 // The first choice picks an ox, and the second swaps it, or puts it back if it's the same one.
 pub fn choose(place: Place) {
   match @picked {
     some(first) => play(:swap(Swap { first, second: place }))
-    none => pick_up(place)
+    none => if ask_to_move() { @picked = place }
   }
 }
 
-pub fn carry_to(point: Point?) {
-  if @picked is not none { @carried_to = point }
+pub fn lift(place: Place) {
+  if ask_to_move() {
+    @carried = Carry { from: place, to: geometry.place_point(place) }
+  }
 }
 
+// The picked ox waits until this one leaves its place, since the press may yet be a click.
+pub fn carry_to(point: Point) {
+  from = @carried?.from else return
+  @carried = Carry { from, to: point }
+  if @drop_place != from { @picked = none }
+}
+
+// An ox that's let go at its own place is left to the click that the browser sends next.
 pub fn drop() {
-  if @drop_place is some(place) { choose(place) } else { put_back() }
+  first = @carried?.from else return
+  if @drop_place is some(second) and second != first { play(:swap(Swap { first, second })) }
+  @carried = none
 }

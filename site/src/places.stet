@@ -46,11 +46,13 @@ pub view Places() {
 
   // The movement that lifts an ox isn't also sent to on.follow, and a quick flick has no other.
   fn lift(place: Place) {
-    game.pick_up(place)
+    game.lift(place)
     follow()
   }
 
-  fn follow() { game.carry_to(in_scene(@drag.pointer)) }
+  fn follow() {
+    if in_scene(@drag.pointer) is some(point) { game.carry_to(point) }
+  }
 
   <div id="places" role="group" aria-label="The ring, clockwise from the top">
     for place in 0..ring_size {

@@ -63,6 +63,8 @@ test "Escape in the middle of a drag swaps nothing" {
   tab.pointer_down()
   tab.point_at("G, Gudrun", 40, 40)
   expect tab.count(css("#place-3.target")) == 1
+  expect drawn_ring(tab) == opening[1..] and tab.texts(css(".carried")) == ["H"]
+  expect tab.bounding_box(css(".carried")).overlaps(tab.bounding_box("G, Gudrun"))
   tab.press("escape")
   tab.pointer_up()
   expect drawn_ring(tab) == opening
@@ -111,7 +113,7 @@ fn press_hilda(tab: BrowserTab, pointer: Pointer, target: Str, x: F64) {
 
 // The first four letters of the ring, and then those of any oxen that are picked or in the air.
 fn outcome(tab: BrowserTab) -> Text {
-  "{drawn_ring(tab)[..4]}, {tab.texts(css(".ox:is(.picked, .lifted)")).join("")}"
+  "{drawn_ring(tab)[..4]}, {tab.texts(css(".ox.picked, .carried")).join("")}"
 }
 
 test "a press that stays on its ox is a click, and any other is a drag, whatever was picked" {

@@ -75,7 +75,7 @@ view Adult(ox: Ox) {
     class="ox"
     class.resting={index >= ring_size}
     class.picked={is_picked}
-    class.lifted={is_picked and game.carried_to is not none}
+    class.lifted={game.carried?.from == index}
     data-index={index}
     style.translate="{at.x}px {at.y}px"
   >
@@ -86,9 +86,9 @@ view Adult(ox: Ox) {
 
 // A dragged ox is hidden in the ring and drawn here instead, above everything else.
 view Carried() {
-  if game.picked is some(place) and game.carried_to is some(at) {
-    <g transform="translate({at.x} {at.y}) scale(1.1)">
-      <OxFigure letter={game.standing.oxen[place].letter}/>
+  if game.carried is some(carry) {
+    <g class="carried" transform="translate({carry.to.x} {carry.to.y}) scale(1.1)">
+      <OxFigure letter={game.standing.oxen[carry.from].letter}/>
     </g>
   }
 }
