@@ -89,3 +89,21 @@ test "the page starts a new night in place of one that it refuses" with test_tab
   tab.visit("/")
   expect tally(tab) == ["1 of 5", "3", "14", "0"] and drawn_ring(tab) == "HEAGEDITEPAS"
 }
+
+// An answer goes stale like this when words are added to the list after the night was saved.
+test "a saved answer that isn't the best doesn't pass for the best" with test_tabs {
+  best = `{"first":0,"second":8},{"first":7,"second":10}`
+  tab = open_blank_tab()
+  tab.store(
+    :local,
+    "night",
+    planning.utf8_lossy().replace(best, `{"first":0,"second":7},{"first":2,"second":10}`),
+  )
+  tab.visit("/")
+  tab.click("Hint (4)")
+  tab.click("Show me (3)")
+  tab.click("Stand firm")
+  expect tally(tab)[2] == "2"
+  expect tab.texts(css(".lesson"))
+    == ["The best safe ring had a wall of 22, and met the wolves with TROT, ROT and ROTA."]
+}
