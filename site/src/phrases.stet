@@ -2,7 +2,7 @@
 import ./herd { Herd, Place }
 import ./night { Night, points_per_calf, points_per_wolf }
 import ./wall { Join, next_place }
-import ./wave { Wave, after_swaps, readings_of }
+import ./wave { Wave, after_swaps, readings_of, wall_of }
 
 fn in_prose(items: [Text]) -> Text {
   if items.size < 2 { return items.join("") }
@@ -78,10 +78,14 @@ pub fn hint_label(night: Night) -> Text {
   }
 }
 
-// The words that the wave's answer lays across the attacked joins.
-pub fn answer_words(wave: Wave) -> Text {
-  found = readings_of(after_swaps(wave.opening, wave.answer))
+// The words that this ring lays across the attacked joins.
+fn words_against(wave: Wave, ring: Herd) -> Text {
+  found = readings_of(ring)
   in_prose(found.filter(it => wave.packs.any(pack => it.crosses(pack.join))).map(it => it.word))
+}
+
+pub fn answer_words(wave: Wave) -> Text {
+  words_against(wave, after_swaps(wave.opening, wave.answer))
 }
 
 // Compares what the player did with the best that they could have done.
@@ -89,8 +93,10 @@ pub fn lesson(wave: Wave) -> Text {
   match wave.ranking() {
     :breaks => "{answer_words(wave)} would have held."
     :unbeaten => "No safe ring had a stronger wall. Well found!"
-    :weaker_than(best) =>
-      "The best safe ring had a wall of {best}, and met the wolves with {answer_words(wave)}."
+    :weaker_than(swaps) => {
+      best = after_swaps(wave.opening, swaps)
+      "The best safe ring had a wall of {wall_of(best).sum()}, and met the wolves with {words_against(wave, best)}."
+    }
   }
 }
 

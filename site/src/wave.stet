@@ -218,21 +218,20 @@ pub fn Wave.holds(self) -> Bool {
 }
 
 // How the player's ring compares with the best that they could have made.
-pub type Ranking = breaks | weaker_than(best: Int) | unbeaten
+pub type Ranking = breaks | weaker_than(best: List<Swap>) | unbeaten
 
 pub fn Wave.ranking(self) -> Ranking {
   claim (result == :breaks) == not would_hold(@herd(), @packs)
-  claim if @has_best_answer() and result != :breaks {
-    (result == :unbeaten) == is_best(@opening, @packs, @swaps)
-  }
-
+  claim if result != :breaks { (result == :unbeaten) == is_best(@opening, @packs, @swaps) }
   claim if result is :weaker_than(best) {
-    best == wall_of(after_swaps(@opening, @answer)).sum() and best > wall_of(@herd()).sum()
+    is_fair(@opening, @packs, best)
+      and is_best(@opening, @packs, best)
+      and wall_of(after_swaps(@opening, best)).sum() > wall_of(@herd()).sum()
   }
 
   if not @holds() { return :breaks }
   best = wall_of(after_swaps(@opening, @answer)).sum()
-  if wall_of(@herd()).sum() >= best { :unbeaten } else { :weaker_than(best) }
+  if wall_of(@herd()).sum() >= best { :unbeaten } else { :weaker_than(@answer) }
 }
 
 // The places on either side of a join that holds. An ox between two such joins is listed once.
