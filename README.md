@@ -33,7 +33,7 @@ A wave:
 - The wolves never switch, whatever the player does.
 - There are at most two swaps. Each trades the two oxen that it names and moves no other, and undo takes back just the last. Nothing can be swapped or undone after the charge.
 - The oxen on both sides of a join that holds are inside for the next wave. Those at the front of the line take their places, and the rest of the ring and the line keep their order.
-- The "best safe ring" is the strongest of all that hold within two swaps. The player's ring is ranked as unbeaten exactly when it holds and none of those is stronger.
+- The "best safe ring" is the strongest of all that hold within two swaps, in a loaded night too. The player's ring is ranked as unbeaten exactly when it holds and none of those is stronger.
 
 A night:
 
@@ -47,7 +47,7 @@ A night:
 
 - They're about the rules' functions, and about calls that return. None says what a view draws, or which move a control makes.
 - The wolves' plan is proved to be fair, unless no two swaps could lay a word across any weakest join. The game couldn't go on from such a ring. A test of all 5,657 sets of letters that can stand in the ring shows that there's none, and it has to pass again when the word list changes.
-- A save that was edited by hand can have a "best safe ring" that holds but isn't the best, since loading doesn't search again. It can also have any earlier reports that look possible.
+- A save that was edited by hand can have any earlier reports that look possible, and so a score that wasn't earned.
 
 ### Checked as it's built or run
 

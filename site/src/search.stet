@@ -143,3 +143,11 @@ pub fn defenses(opening: Herd, swap_limit: Size) -> List<Defense> {
 
   found
 }
+
+// Between walls that are equally strong, this takes the one that needs fewer swaps.
+pub fn strongest(found: [Defense]) -> Defense {
+  proved require found.size > 0
+  claim found.has(result) and every it in found { it.strengths.sum() <= result.strengths.sum() }
+
+  found.max_by(it => (it.strengths.sum(), -it.swaps.size)) else panic("there are no defenses")
+}

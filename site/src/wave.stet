@@ -4,6 +4,7 @@ import ./herd {
   Herd, Place, Swap, herd_size, is_worn_once, no_ox_stands_twice, rearranged, resting_size,
   ring_size, traded,
 }
+import ./search
 import ./wall { Join, Reading, next_place }
 import ./words
 
@@ -140,7 +141,7 @@ pub spec fn is_best(opening: Herd, packs: [Pack], answer: [Swap]) -> Bool {
   }
 }
 
-// This isn't among Wave's claims, since loading a save would then take a whole search.
+// This is true of a wave as it's dealt. A saved one may have been dealt with another word list.
 pub spec fn Wave.has_best_answer(self) -> Bool { is_best(@opening, @packs, @answer) }
 
 // Returns none if the plan breaks a rule.
@@ -217,6 +218,16 @@ pub fn Wave.holds(self) -> Bool {
   @held().size == @packs.size
 }
 
+// The swaps that make the strongest safe ring. This searches afresh, since `answer` may be stale.
+fn Wave.best_swaps(self) -> List<Swap> {
+  claim is_fair(@opening, @packs, result) and is_best(@opening, @packs, result)
+
+  proof every_wave_is_fair(self)
+  holding = search.defenses(@opening, max_swaps)
+    .filter(it => @packs.all(pack => pack.is_held_by(it.strengths[pack.join])))
+  search.strongest(holding).swaps
+}
+
 // How the player's ring compares with the best that they could have made.
 pub type Ranking = breaks | weaker_than(best: List<Swap>) | unbeaten
 
@@ -230,8 +241,9 @@ pub fn Wave.ranking(self) -> Ranking {
   }
 
   if not @holds() { return :breaks }
-  best = wall_of(after_swaps(@opening, @answer)).sum()
-  if wall_of(@herd()).sum() >= best { :unbeaten } else { :weaker_than(@answer) }
+  best = @best_swaps()
+  if wall_of(@herd()).sum() >= wall_of(after_swaps(@opening, best)).sum() { return :unbeaten }
+  :weaker_than(best)
 }
 
 // The places on either side of a join that holds. An ox between two such joins is listed once.

@@ -139,14 +139,12 @@ fn Gathering.grow_packs(edit self, threat: Threat) {
   }
 }
 
-// The answer is the strongest wall that holds, since the page shows it as the one to match.
+// The answer is the strongest wall that holds, since a hint plays it.
 fn Gathering.plan(self) -> Plan {
   claim is_best(@opening, result.packs, result.answer) and result.packs.size == @packs.size
   claim if 1 <= @packs.size <= max_packs { is_fair(@opening, result.packs, result.answer) }
 
-  best =
-    @defenses.max_by(it => (it.strengths.sum(), -it.swaps.size)) else panic("no defense is left")
-  Plan { packs: @packs.sorted_by(pack => pack.join), answer: best.swaps }
+  Plan { packs: @packs.sorted_by(pack => pack.join), answer: search.strongest(@defenses).swaps }
 }
 
 // No two swaps can lay a word across any of the weakest joins. A test shows that no ring is so bad.
