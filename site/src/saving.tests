@@ -107,3 +107,14 @@ test "a saved answer that isn't the best doesn't pass for the best" with test_ta
   expect tab.texts(css(".lesson"))
     == ["The best safe ring had a wall of 22, and met the wolves with TROT, ROT and ROTA."]
 }
+
+const lost_night = "Your saved night couldn't be read, so this is a new one."
+
+test "the page says so when it can't read the saved night, until the next move" with test_tabs {
+  tab = open_blank_tab()
+  tab.store(:local, "night", charged.utf8_lossy().replace(`"wall":18`, `"wall":19`))
+  tab.visit("/")
+  expect tab.is_visible(lost_night)
+  tab.click("Hint (4)")
+  expect not tab.is_visible(lost_night)
+}
