@@ -118,3 +118,29 @@ test "the page says so when it can't read the saved night, until the next move" 
   tab.click("Hint (4)")
   expect not tab.is_visible(lost_night)
 }
+
+type Damage = intact | missing | cut_short | emptied | wrong_shape
+
+fn damaged(saved: Str, damage: Damage) -> Text? {
+  match damage {
+    :intact => "{saved}"
+    :missing => none
+    :cut_short => "{saved[..saved.size - 1]}"
+    :emptied => ""
+    :wrong_shape => "[{saved}]"
+  }
+}
+
+test "whatever was saved is either shown or said to be lost" with test_tabs {
+  (to_night, to_scores) = (each(Damage.all), each(Damage.all))
+  tab = open_blank_tab()
+  tab.store(:local, "night", damaged(planning.utf8_lossy(), to_night))
+  tab.store(:local, "records", damaged(`{"best":{"polar":935}}`, to_scores))
+  tab.visit("/")
+  expect (tally(tab)[3] == "136") == (to_night == :intact)
+  expect tab.is_visible(lost_night) == (to_night is not :intact | :missing)
+  tab.click("New night")
+  expect tab.is_visible("Best 935") == (to_scores == :intact)
+  expect tab.is_visible("Your best scores couldn't be read.")
+    == (to_scores is not :intact | :missing)
+}
