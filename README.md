@@ -58,14 +58,14 @@ A night:
 ### Only tested
 
 - How many wolves each wave brings within those limits, and that a night's number always deals the same waves.
-- Saving and reloading, including saves from the first version, and that only a finished night sets a record.
+- Saving and reloading, including saves from the first version and the warning for one that can't be read, and that only a finished night sets a record.
 - The sentences, the words that a hint names, the word finder, and all the drawing and controls. The tests run the sound's code, but can't hear it.
 
 site/src/model.tests has a plain version of the game. It's compared with generated nights, and with what the page shows at every swap of a long one.
 
 ## Where the brief is silent
 
-- Words have at least three letters. The list, site/src/words.txt, has about 3,300 that the herd's letters can spell. It wasn't taken from a dictionary, so some real words are missing. Changing it can make a saved night unreadable, and the page then starts a new one.
+- Words have at least three letters. The list, site/src/words.txt, has about 3,300 that the herd's letters can spell. It wasn't taken from a dictionary, so some real words are missing. Changing it can make a saved night unreadable, and the page then says so and starts a new one.
 - Among joins that are equally weak, the wolves take one at random that leaves the player enough ways to hold.
 - An ox between a join that holds and one that breaks has withstood an attack, so it rests.
 - Resting oxen can't be swapped.

@@ -16,6 +16,9 @@ live saved = storage.slot("night", Night(:autumn, first_night), on.outside_chang
 // A change to the word list can make a saved night unreadable, so the scores are kept apart.
 live scores = storage.slot("records", Records {})
 
+pub live is_night_unreadable = @saved.is_unreadable
+pub live are_scores_unreadable = @scores.is_unreadable
+
 pub live tonight = @saved.value
 pub live standing = @tonight.wave.herd()
 pub live strengths = wall_of(@standing)

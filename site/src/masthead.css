@@ -1,5 +1,6 @@
 h1 { margin: 0; color: #fff8e8; font-size: 2.4rem; line-height: 1.1; }
 p { margin: 0 0 0.6rem; color: #e4ecff; }
+.warning { margin: 0.6rem 0 0; color: var(--gold); }
 
 .tools { display: flex; flex-wrap: wrap; gap: 0.3rem; }
 button:not(.icon) { flex: 1 0 auto; }

@@ -30,6 +30,9 @@ pub view Masthead() {
       <Icon name={if sound.is_on { icons.volume_2 } else { icons.volume_x }}/>
     </button>
   </div>
+  if game.is_night_unreadable {
+    <p class="warning" role="alert">"Your saved night couldn't be read, so this is a new one."</p>
+  }
   if @showing is some(sheet) {
     match sheet {
       :help => <Help on.close={@showing = none}/>

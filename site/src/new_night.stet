@@ -33,6 +33,7 @@ pub view NewNight(on.close) {
           </label>
         }
       </div>
+      if game.are_scores_unreadable { <p class="warning">"Your best scores couldn't be read."</p> }
       <label>
         "Night number"
         <input

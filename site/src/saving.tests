@@ -125,7 +125,7 @@ fn damaged(saved: Str, damage: Damage) -> Text? {
   match damage {
     :intact => "{saved}"
     :missing => none
-    :cut_short => "{saved[..saved.size - 1]}"
+    :cut_short => "{saved[..saved.size / 2]}"
     :emptied => ""
     :wrong_shape => "[{saved}]"
   }
