@@ -9,6 +9,11 @@ It's written in Stet, whose pages are experimental. It has only been tried in Ch
     stet prove          # proves the claims
     stet release        # writes the site to site/dist
 
+## Open questions for the owner
+
+- **Should the word list be rebuilt from a dictionary?** It lacks everyday words such as SAME, INTO, DATA, SPLIT and STRING, so they bind nothing. Any change to it can deal a numbered night differently, so it's best made once.
+- **Should a saved night outlast a change to the list?** One that no longer fits is given up, with a warning. The page could keep its score and calves, and deal its current wave again, but the wolves might then switch joins.
+
 ## Playing
 
 - **To swap,** click two oxen, or drag one onto another. Or Tab to the ring, move by the arrows or by typing a letter, and press Enter. You can undo until you press **Stand firm**.
@@ -58,6 +63,7 @@ A night:
 ### Only tested
 
 - How many wolves each wave brings within those limits, and that a night's number always deals the same waves.
+- Which of the oxen that step out takes which place.
 - Saving and reloading, including saves from the first version and the warning for one that can't be read, and that only a finished night sets a record.
 - The sentences, the words that a hint names, the word finder, and all the drawing and controls. The tests run the sound's code, but can't hear it.
 
