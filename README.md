@@ -9,11 +9,6 @@ It's written in Stet, whose pages are experimental. It has only been tried in Ch
     stet prove          # proves the claims
     stet release        # writes the site to site/dist
 
-## Open questions for the owner
-
-- **Should the word list be rebuilt from a dictionary?** It lacks everyday words such as SAME, INTO, DATA, SPLIT and STRING, so they bind nothing. Any change to it can deal a numbered night differently, so it's best made once.
-- **Should a saved night outlast a change to the list?** One that no longer fits is given up, with a warning. The page could keep its score and calves, and deal its current wave again, but the wolves might then switch joins.
-
 ## Playing
 
 - **To swap,** click two oxen, or drag one onto another. Or Tab to the ring, move by the arrows or by typing a letter, and press Enter. You can undo until you press **Stand firm**.
@@ -71,7 +66,8 @@ site/src/model.tests has a plain version of the game. It's compared with generat
 
 ## Where the brief is silent
 
-- Words have at least three letters. The list, site/src/words.txt, has about 3,300 that the herd's letters can spell. It wasn't taken from a dictionary, so some real words are missing. Changing it can make a saved night unreadable, and the page then says so and starts a new one.
+- Words have at least three letters. The list, site/src/words.txt, has about 3,300 that the herd's letters can spell. It wasn't taken from a dictionary, so some real words are missing.
+- A night that was saved with an earlier list goes on, with its wolves where they were, if it still fits: they're still at the weakest joins, and a wave that has just charged would score the same. Otherwise the page says that it couldn't be read, and starts a new one. A wave is never dealt again, and the best scores are kept either way.
 - Among joins that are equally weak, the wolves take one at random that leaves the player enough ways to hold.
 - An ox between a join that holds and one that breaks has withstood an attack, so it rests.
 - Resting oxen can't be swapped.

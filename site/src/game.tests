@@ -11,6 +11,12 @@ test "a reload keeps the night, and doesn't give a swap back" with test_tabs {
   expect drawn_ring(tab) == "HEAGEDITEPAS"
 }
 
+test "a newcomer's first night opens with words that overlap, and a word that wraps" {
+  opening = Night(:autumn, first_night).wave.opening
+  expect wall_of(opening).any(strength => strength >= 2)
+  expect readings_of(opening).any(it => it.start + it.word.size > herd.ring_size)
+}
+
 test "a saved night is refused if it has an ox twice, or wolves at a strong join" {
   text = json.encode(Night(:autumn, first_night))
   expect json.try_decode<Night>(text) == Night(:autumn, first_night)

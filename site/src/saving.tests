@@ -144,3 +144,14 @@ test "whatever was saved is either shown or said to be lost" with test_tabs {
   expect tab.is_visible("Your best scores couldn't be read.")
     == (to_scores is not :intact | :missing)
 }
+
+// The page saved this in wave 1 of First Frost, when the list had 3,322 words.
+const night_26: [u8] = embed "saves/night_26.json"
+
+test "a night that still fits the list goes on, with its wolf where it was" with test_tabs {
+  tab = open_blank_tab()
+  tab.store(:local, "night", night_26.utf8_lossy())
+  tab.visit("/")
+  expect drawn_ring(tab) == "HEAGEDITEPAS" and tab.texts(css(".packs b")) == ["T–E"]
+  expect tab.count(css(".wolf")) == 1 and not tab.is_visible(lost_night)
+}
