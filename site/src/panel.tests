@@ -32,6 +32,19 @@ test "a join that holds scores, and its oxen rest while the next in line step ou
   expect tab.is_visible("2 swaps left") and tally(tab)[0] == "2 of 5"
 }
 
+// The ring is IMARTOPGENSL, with one wolf between the G and the E.
+const night_92: [u8] = embed "saves/night_92.json"
+
+test "LENS turns a wolf back" {
+  tab = open_tab("/")
+  tab.store(:local, "night", night_92.utf8_lossy())
+  swap(tab, 7, 11)
+  expect drawn_ring(tab) == "IMARTOPLENSG"
+  expect pack_rows(tab) == "L–E / 1 wolf against 1 word / LENS / Will hold"
+  tab.click("Stand firm")
+  expect tab.is_visible("The ring held!") and tally(tab)[1] == "3"
+}
+
 test "the player is asked before a join breaks, and it costs a calf" {
   tab = open_tab("/")
   tab.click("Stand firm")

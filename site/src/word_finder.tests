@@ -10,3 +10,12 @@ test "the finder says whether a word counts, and lists those that contain it" wi
   tab.type("Letters", "wolf")
   expect tab.is_visible("WOLF isn't listed. 0 words with WOLF.")
 }
+
+test "SAME counts, and TLS doesn't" with test_tabs {
+  tab = open_tab("/")
+  tab.click("Words")
+  tab.type("Letters", "SAME")
+  expect tab.texts(css("dialog [role=status]")) == ["SAME counts. 1 word with SAME."]
+  tab.type("Letters", "TLS")
+  expect tab.texts(css("dialog [role=status]")) == ["TLS isn't listed. 0 words with TLS."]
+}

@@ -33,3 +33,53 @@ test is_fit {
   "TEMPLATE"      => true
   "TEATE"         => false
 }
+
+const owners_words = """
+  ADAPTER ADAPTING ADHERE ADMIRAL ADOPTING ADORING AEROPLANE AGAINST AGEISM AGEIST AGREEMENT AILMENT
+  AIRPLANE ALGORITHM ALIAS ALONGSIDE ALTERNATE ALTOGETHER AMONGST AMORAL ANALOG ANTHER ANTIDOTE
+  APOSTLE ARGOT ARMIES ASP ASPIRE ASPIRED ASTEROID ATHEISM ATHEIST ATRIA ATTIRED DAHLIA DAHLIAS DAIS
+  DAMAGE DAMPS DARTING DASHING DATA DEALING DEIGN DEIGNS DEISM DEIST DELEGATE DEMEAN DEMEANS DEMISE
+  DEMOTE DEMOTES DENIES DENTAL DENTIST DEPOSE DERAIL DERAILS DESPERATE DETENTE DETERGENT DETERMINE
+  DIAGNOSE DIAGONAL DIAGRAM DIALOG DIAMETER DIETER DINAR DISAGREE DISTANT DITTO DOTAGE DRAGNET
+  DRIEST EARLDOM EARLIEST EARSHOT EDEMA EERIEST EGOISM EGOIST ELATION ELEGANT EMIRATE EMITTED
+  EMITTER ENDEAR ENDEARS ENTRAILS ENTRAP ENTRAPS ENTRIES EPISODE EPISTLE ERG ERGS ESPIED ESTRANGE
+  ETHANE ETHANOL ETHEREAL GAITER GALORE GAMETE GARISH GARLAND GARNISH GENDER GENERALS GENERATE
+  GENERATED GENIAL GENTEEL GENTLEST GERMANE GHOSTED GIMLET GIRDLE GIRDLES GLISTEN GLITTER GNARL
+  GNARLED GNASH GOITER GOITRE GOLDEN GORSE GRADIENT GRADIENTS GRANOLA GRAPHITE GRATIS GREATEST
+  GREMLIN GRIND GRINDS GRISTLE GROIN GROINS HAIRNET HANDLER HANDSET HANDSOME HARDEST HARDTOP HASP
+  HEADLINE HEADSET HEARING HEDONIST HELIPAD HEMATITE HEREIN HERITAGE HEROINE HESITANT HOEING HOLDING
+  HOLIER HOLIEST HOMELAND HOSTED HOTLINE IDS IMPLANT IMPORTANT IMPOSE INHALER INROAD INROADS INSET
+  INTEGER INTEGRAL INTEREST INTO IRONED ISOMER ISOTHERM ITERATE LADE LADIES LADING LAIRD LAM LASHED
+  LASHING LATRINE LEADING LEGATO LEI LEIS LEMONADE LENDER LENS LEOTARD LESION LETTING LIEGE LIGHTEST
+  LIMO LIMOS LIMPET LIMPETS LINEAGE LIRA LISTENER LODGER LODGERS LOGIN LOSING MAESTRO MAGENTA MALIGN
+  MANDATE MANHOLE MANTIS MARGINAL MARINA MARINATE MARITAL MARSHAL MARTIAL MASON MATINEE MATRON
+  MATRONS MEALIER MEATIER MEDITATE MERINO META METAPHOR MILEAGE MINARET MINSTREL MISHAP MISLEAD
+  MISLED MISREAD MODERATE MOHAIR MOTTLE MOTTLED NAPALM NATTER NEEDIER NETTED NIGHTMARE NODAL NOSIER
+  NOTATE OILER OMITTED ONSIDE OPERAND OPTIMAL ORDAIN ORDAINS ORDEAL ORDEALS ORGANISM OSIER PAGEANT
+  PARANOID PARASITE PARENTAL PARING PARISH PARTIAL PARTIES PARTISAN PASTIER PASTORAL PATERNAL PATINA
+  PATINAS PEDANT PEDANTS PEDESTAL PEDIGREE PEERAGE PELMET PERMITTED PERSONA PERSONAL PERTAIN PESTLE
+  PETTIER PETTING PHANTOM PHANTOMS PIANO PIANOS PILASTER PIMENTO PINATA PINHEAD PIONEER PISTE
+  PLAINER PLAINT PLANER PLEASANT PLINTH PLINTHS PLOTTED POLENTA POLITER PONIES PORTEND PORTENT
+  POSHER POSTAL POSTMAN POSTMEN POTASH POTENTIAL POTTING PRALINE PRATTLE PREDATE PRESTIGE PRESTO
+  PRETEEN PRIMATE PRIMATES PROTEGE RADIAL RADIANT RADIATE RADISH RADON RAGTIME RAMPAGE RANDOM
+  RATIONAL RATIONALE RATTAN REAGENT REALIGN REALISE REALISM REALIST REDIAL REGATTA REGENT REGENTS
+  REGIMEN REGIMENT REGIONAL RELAID RELIANT RELIED RELIES REMAND REMODEL REMOTE REMOTES RENEGE
+  REPAINT REPAST REPLANT REPLETE REPLIED REPLIES RESEND RESHAPE RESIN RESOLD RESPITE RESTATE RETIE
+  RETIED RETIES RETOLD RHEOSTAT RIPOSTE ROADIE ROADIES ROMAINE ROSETTE ROTTING SALAMI SALIENT SAME
+  SANDER SARONG SEDIMENT SEEDIER SEEING SEGMENTED SELDOM SEMINAR SEPARATE SERAPH SERENADE SETTER
+  SETTING SHEETED SHEETING SHIELD SHINER SHOEING SIGMA SIGNER SILTED SINGLED SINGLET SLEEPIER
+  SLEEPING SLEIGHT SLOTTED SMARTEN SMELTER SMIDGE SMIDGEN SMOLDER SOAPIER SOL SOMETHING SPAGHETTI
+  SPANGLE SPARTAN SPATIAL SPATTER SPEEDING SPENDER SPHERE SPLATTER SPLENDOR SPLIT SPOTTED STAMEN
+  STAMINA STARLET STARLING STARLIT STATION STEALING STEAMIER STEEPEN STERILE STERLING STEROID STILE
+  STILTED STOMPING STONIER STRATA STRIATED STRIDENT STRING STROP TAILORED TALENTED TAMARIN TAMARIND
+  TANGIER TARE TARES TARGETED TASTIER TATS TEARING TEATIME TEENAGE TELEGRAM TELEPHONE TEMPERED
+  TEMPEST TERMINATE TERMITE TERMITES THEMED THERAPIST THERMOS THESPIAN THIRTEEN THREATEN THRONG
+  THRONGS TIERED TIGHTS TINDER TING TIPSTER TITLED TOASTIER TOEING TOLERATE TOPSAIL TORMENT TOTALED
+  TRAGEDIES TRAINEE TRAIPSE TRANSIT TRANSLATE TRANSMIT TRANSOM TRASHING TREADING TREASON TREATIES
+  TREATISE TRESTLE TRIAGED TRIPLED TRIPLET TSARINA
+  """
+
+test "every word that the owner asked for counts" {
+  asked = owners_words.words().list().map(word => "{word}")
+  expect asked.size == 513 and asked.filter(word => not listed.has(word)) == []
+}
