@@ -14,3 +14,7 @@ pub fn herd_of(letters: Str) -> Herd {
 pub fn spell(herd: Herd) -> Text {
   "{herd.letters().utf8_lossy()} {herd.resting().map(ox => ox.letter).utf8_lossy()}"
 }
+
+pub fn can_spell(letters: [u8], word: [u8]) -> Bool {
+  word.all(letter => word.count(it => it == letter) <= letters.count(it => it == letter))
+}

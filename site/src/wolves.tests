@@ -1,4 +1,4 @@
-import ./helpers { herd_of }
+import ./helpers { can_spell, herd_of }
 import ./herd { Ox }
 import ./words
 
@@ -35,10 +35,6 @@ fn possible_rings() -> Set<List<u8>> {
   }
 
   rings
-}
-
-fn can_spell(letters: [u8], word: [u8]) -> Bool {
-  word.all(letter => word.count(it => it == letter) <= letters.count(it => it == letter))
 }
 
 // `gather` would panic at a ring where no wolf could be held, so this shows that there's none. A

@@ -1,4 +1,7 @@
+import test_tabs { open_tab }
+import ./helpers { can_spell }
 import ./herd { Ox, ring_size }
+import ./playing { lose }
 
 test "the list is in order, so no word is in it twice" {
   expect listed.size > 3000
@@ -32,6 +35,69 @@ test is_fit {
   "GRANDMOTHERLY" => false
   "TEMPLATE"      => true
   "TEATE"         => false
+}
+
+// Those of these real words that the herd could spell, but that wouldn't count.
+fn left_out(real: [Text]) -> List<Text> {
+  (letters, counting) = (Ox.all.map(ox => ox.letter), Set.of(listed))
+  real
+    .filter(word => 3 <= word.size < ring_size and can_spell(letters, word.bytes))
+    .filter(word => not counting.has(word))
+}
+
+// The page's own sentences are a sample of everyday English that wasn't taken from the list.
+test "every word that the page says counts, if the herd can spell it" with test_tabs {
+  tab = open_tab("/")
+  var said = tab.screen()
+  for button in ["Rules", "Words", "New night"] {
+    tab.click(button)
+    said.add(" {tab.screen()}")
+    tab.press("escape")
+  }
+
+  lose(tab)
+  said.add(" {tab.screen()}")
+  letters = said.upper_ascii().bytes.map(it => if it is 'A'..='Z' | '\'' { it } else { ' ' })
+  spoken = letters.words().list().map(word => word.utf8_lossy())
+  names = Ox.all.map(ox => ox.title.upper_ascii())
+  expect spoken.has("HINT") and left_out(spoken).filter(word => not names.has(word)) == []
+}
+
+fn is_vowel(letter: u8) -> Bool { letter is 'A' | 'E' | 'I' | 'O' }
+
+// The regular spelling of a stem with S, ED, ING, ER or EST.
+fn inflected(stem: Str, ending: Str) -> Text {
+  (front, last) = (stem.bytes[..stem.size - 1], stem[stem.size - 1])
+  if ending == "S" {
+    return if last == 'S' or stem.ends_with("SH") { "{stem}ES" } else { "{stem}S" }
+  }
+
+  is_after_vowel = is_vowel(front[front.size - 1])
+  if last == 'E' and not (ending == "ING" and is_after_vowel) {
+    return "{front.utf8_lossy()}{ending}"
+  }
+
+  is_doubled = is_after_vowel and not is_vowel(last) and front.count(is_vowel) == 1
+  if is_doubled { "{stem}{Char(last)}{ending}" } else { "{stem}{ending}" }
+}
+
+// These look regular, but they're rare or aren't words. EARED doesn't come from a verb, for
+// example.
+const false_forms = """
+  EARING HALES HALING HELMETING HONER LOATHS MASTING MOATING MODER NEES OARING PETALING RANGS REGALS
+  SHING SLATTING STEEPLING TEENAGES TEETHS THES THROATING
+  """
+
+test "a word that's listed with one ending is listed with those that go with it" {
+  counting = Set.of(listed)
+  var implied = List<Text>()
+  for (found, due) in [("ED", "S"), ("ED", "ING"), ("ING", "S"), ("EST", "ER")] {
+    stems = listed.filter(stem => counting.has(inflected(stem, found)))
+    implied.extend(stems.map(stem => inflected(stem, due)))
+  }
+
+  doubtful = false_forms.words().list()
+  expect implied.has("HERDS") and left_out(implied).filter(word => not doubtful.has(word)) == []
 }
 
 const owners_words = """
