@@ -66,7 +66,7 @@ site/src/model.tests has a plain version of the game. It's compared with generat
 
 ## Where the brief is silent
 
-- Words have at least three letters. The list, site/src/words.txt, has about 3,300 that the herd's letters can spell. It wasn't taken from a dictionary, so some real words are missing.
+- Words have at least three letters. The list, site/src/words.txt, has about 5,500 that the herd's letters can spell. It wasn't taken from a dictionary, so some real words may be missing.
 - A night that was saved with an earlier list goes on, with its wolves where they were, if it still fits: they're still at the weakest joins, and a wave that has just charged would score the same. Otherwise the page says that it couldn't be read, and starts a new one. A wave is never dealt again, and the best scores are kept either way.
 - Among joins that are equally weak, the wolves take one at random that leaves the player enough ways to hold.
 - An ox between a join that holds and one that breaks has withstood an attack, so it rests.

@@ -59,8 +59,8 @@ test "a report counts each wolf that's turned back, and each join that breaks" {
   var faced = Wave.of(herd_of("GTNREDSHMPLA OEEIAT"), plan) else panic("the plan is unfair")
   expect report_on(faced).broken == 2
   faced.play_answer()
-  expect report_on(faced) == Report { held: 2, broken: 0, wolves_turned: 5, wall: 18 }
-  expect report_on(faced).points() == 68
+  expect report_on(faced) == Report { held: 2, broken: 0, wolves_turned: 5, wall: 21 }
+  expect report_on(faced).points() == 71
 }
 
 // Friends compare their scores by a night's number, so no later change may deal it differently.
@@ -73,19 +73,19 @@ test "a night's number decides its rings and its wolves" {
     night.next_wave()
   }
 
-  expect night.score() == 935
+  expect night.score() == 979
   expect dealt == [
     "OEIETTAPERMA: 1 at 3",
     "TEEGHTAPERMA: 2 at 3",
-    "THELNTAPEGMA: 1 at 2, 1 at 9",
-    "THSDGTAPEIOA: 2 at 8, 1 at 9",
-    "THIDGTAPREEA: 1 at 0, 1 at 4",
-    "NLIDMEATREGA: 1 at 0, 1 at 9, 1 at 11",
-    "SOIGMEATRPHE: 1 at 1, 1 at 7, 1 at 9",
-    "HTNGMEADELAE: 2 at 0, 1 at 8, 2 at 9",
-    "RINDMEAGTOPT: 3 at 6, 2 at 7",
-    "GIRDMESHEOPT: 2 at 3, 2 at 8, 1 at 11",
-    "TIRELTSHAAPN: 2 at 6, 2 at 8, 1 at 11",
-    "GIRPLADOEMEE: 4 at 2, 3 at 3, 1 at 10",
+    "THELNTAPERGA: 1 at 2, 1 at 3",
+    "TASDITAPERGH: 2 at 1, 1 at 3",
+    "POMELTATERGH: 2 at 0, 2 at 11",
+    "ENMEHTATERGA: 1 at 0, 1 at 1, 1 at 11",
+    "IDSEHTAMERAO: 1 at 4, 1 at 10, 2 at 11",
+    "TOSHPLAMEREN: 1 at 0, 2 at 3, 2 at 4",
+    "GESTADPLEREN: 2 at 1, 4 at 10",
+    "GITTELPDEROH: 2 at 3, 1 at 6, 1 at 10",
+    "GDTAMLESERAN: 1 at 0, 2 at 4, 2 at 6",
+    "HETMPIOTDRAN: 2 at 2, 1 at 3, 2 at 5",
   ]
 }

@@ -1,4 +1,3 @@
-import json
 import test_tabs { BrowserTab, css, open_tab }
 import ./night { Night }
 import ./playing { drawn_ring, hold_waves, lose, swap, tally }
@@ -102,32 +101,27 @@ test "a hint names words, and a second one spells them in place of the player's 
 test "holding every wave brings the dawn, and the score adds up" {
   set_time_limit(2m)
   tab = open_tab("/")
-  last = hold_waves(tab, Night(:autumn, 26), 4)
-  expect last.wave.packs.any(pack => pack.wolves > 1)
-  for pack in last.wave.packs {
+  fourth = hold_waves(tab, Night(:autumn, 26), 3)
+  expect fourth.wave.packs.any(pack => pack.wolves > 1)
+  for pack in fourth.wave.packs {
     expect tab.count(css(".wolf[data-join='{pack.join}']")) == pack.wolves
   }
 
-  _ = hold_waves(tab, last, 1)
+  _ = hold_waves(tab, fourth, 2)
   expect tab.is_visible("You kept 3 of 3 calves safe, for 150 more points.")
   points = tab.texts(css(".turn li b")).filter_map(text => text.to_int())
   expect points.size == 5 and tally(tab)[3] == "{points.sum() + 150}"
-  expect tab.is_visible("380 points") and tab.is_visible("Your best is 380")
+  expect tab.is_visible("377 points") and tab.is_visible("Your best is 377")
   tab.click("Copy result")
-  expect tab.copied() == "The Musk Ox Ring: First Frost, night 26\n🟩🟩🟩🟩🟩 380 points"
+  expect tab.copied() == "The Musk Ox Ring: First Frost, night 26\n🟩🟩🟩🟩🟩 377 points"
 }
 
-// Opens the page at the eighth wave of a night whose first seven all held, for 315 points.
-fn open_at_three_packs() -> BrowserTab {
-  var night = Night(:polar, 3)
-  for _ in 1..8 {
-    for it in copy night.wave.answer { night.play(:swap(it)) }
-    night.play(:charge)
-    night.next_wave()
-  }
+// The eighth wave of a night whose first seven all held, for 315 points.
+const three_packs: [u8] = embed "saves/three_packs.json"
 
+fn open_at_three_packs() -> BrowserTab {
   tab = open_tab("/")
-  tab.store(:local, "night", json.encode(night))
+  tab.store(:local, "night", three_packs.utf8_lossy())
   tab
 }
 

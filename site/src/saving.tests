@@ -1,22 +1,25 @@
 import json
 import test_tabs { css, open_blank_tab }
 import ./night { Night }
-import ./playing { drawn_ring, tally }
+import ./playing { drawn_ring, lose, tally }
 
 // The first version of the page saved these, during night 26 of First Frost.
 const planning: [u8] = embed "saves/planning.json"
 const charged: [u8] = embed "saves/charged.json"
-const dawn: [u8] = embed "saves/dawn.json"
+const first_dawn: [u8] = embed "saves/dawn.json"
+
+// Its last ring spells DAL, which wasn't listed then. This is that night as it would be saved now.
+const dawn: List<u8> = first_dawn.replace(`"wall":22}]`, `"wall":24}]`)
 
 fn summary(saved: [u8]) -> Text {
   night = json.decode<Night>(saved)
   "{night.stage().name}, wave {night.wave_number()}, {night.calves()} calves, {night.score()} points"
 }
 
-test "nights that were saved by the first version still load" {
+test "nights that were saved by the first version still load, if they fit the list" {
   expect summary(planning) == "planning, wave 4, 3 calves, 136 points"
   expect summary(charged) == "charged, wave 3, 1 calves, 110 points"
-  expect summary(dawn) == "dawn, wave 5, 3 calves, 380 points"
+  expect summary(dawn) == "dawn, wave 5, 3 calves, 382 points"
 }
 
 test "the page goes on from a night that the first version saved" with test_tabs {
@@ -61,7 +64,7 @@ test "a saved night is refused if it goes on past dawn, or past its last calf" {
   )
 
   first = `"held":1,"broken":0,"wolves_turned":1`
-  saved = each(planning, charged, dawn)
+  saved = each(planning, charged, dawn[..])
   expect loads_with(saved, first, `"held":0,"broken":2,"wolves_turned":0`)
   expect not loads_with(saved, first, `"held":0,"broken":3,"wolves_turned":0`)
 }
@@ -145,7 +148,8 @@ test "whatever was saved is either shown or said to be lost" with test_tabs {
     == (to_scores is not :intact | :missing)
 }
 
-// The page saved this in wave 1 of First Frost, when the list had 3,322 words.
+// The page saved these in wave 1 of First Frost, when the list had 3,322 words.
+const night_21: [u8] = embed "saves/night_21.json"
 const night_26: [u8] = embed "saves/night_26.json"
 
 test "a night that still fits the list goes on, with its wolf where it was" with test_tabs {
@@ -154,4 +158,21 @@ test "a night that still fits the list goes on, with its wolf where it was" with
   tab.visit("/")
   expect drawn_ring(tab) == "HEAGEDITEPAS" and tab.texts(css(".packs b")) == ["T–E"]
   expect tab.count(css(".wolf")) == 1 and not tab.is_visible(lost_night)
+}
+
+// In night 21 the wolf is at N–S, which LENS now spans, and nothing spans T–L.
+test "a night that no longer fits the list is given up, and the best score is kept" with test_tabs {
+  tab = open_blank_tab()
+  tab.store(:local, "night", each(night_21, first_dawn).utf8_lossy())
+  tab.store(:local, "records", `{"best":{"autumn":380}}`)
+  tab.visit("/")
+  expect tab.is_visible(lost_night)
+  expect tally(tab) == ["1 of 5", "3", "14", "0"] and drawn_ring(tab) == "HEAGEDITEPAS"
+
+  // A lower score in the new night doesn't take its place either.
+  lose(tab)
+  expect tab.is_visible("42 points") and tab.is_visible("Your best is 380")
+  tab.reload()
+  tab.click("New night")
+  expect tab.texts(css(".seasons .badge")) == ["Best 380"]
 }

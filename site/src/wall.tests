@@ -5,12 +5,12 @@ import ./words { listed }
 fn words_in(ring: Str) -> List<Text> { readings(listed, ring.bytes).map(it => it.word) }
 
 test "overlapping words add up" {
-  expect words_in("STAREDGHMPLN") == ["STAR", "STARE", "STARED", "TAR", "ARE", "RED"]
-  expect strengths(listed, "STAREDGHMPLN".bytes) == [3, 4, 5, 4, 2, 0, 0, 0, 0, 0, 0, 0]
+  expect words_in("STAREDGHMPLN") == ["STAR", "STARE", "STARED", "TAR", "TARE", "ARE", "RED"]
+  expect strengths(listed, "STAREDGHMPLN".bytes) == [3, 5, 6, 5, 2, 0, 0, 0, 0, 0, 0, 0]
 }
 
 test "a word can wrap around the top of the ring" {
-  expect strengths(listed, "REDGHMPLNSTA".bytes) == [4, 2, 0, 0, 0, 0, 0, 0, 0, 3, 4, 5]
+  expect strengths(listed, "REDGHMPLNSTA".bytes) == [5, 2, 0, 0, 0, 0, 0, 0, 0, 3, 5, 6]
 }
 
 test "a word doesn't count counterclockwise" {

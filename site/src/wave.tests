@@ -1,6 +1,6 @@
 import ./helpers { herd_of, spell }
 
-// Joins 0 to 2 have no words here. The answer makes STARED, which gives them 3, 4 and 5.
+// Joins 0 to 2 have no words here. The answer makes STARED, which gives them 3, 5 and 6.
 const bare = "GTNREDSHMPLA OEEIAT"
 const answer: List<Swap> = [Swap { first: 0, second: 6 }, Swap { first: 2, second: 11 }]
 

@@ -5,8 +5,8 @@ test "the finder says whether a word counts, and lists those that contain it" wi
   tab.click("Words")
   expect tab.count(css("dialog li")) == 300
   tab.type("Letters", " herd ")
-  expect tab.is_visible("HERD counts. 3 words with HERD.")
-  expect tab.texts(css("dialog li")) == ["HERD", "HERDS", "HERDING"]
+  expect tab.is_visible("HERD counts. 5 words with HERD.")
+  expect tab.texts(css("dialog li")) == ["HERD", "HERDS", "HERDING", "GOATHERD", "GOATHERDS"]
   tab.type("Letters", "wolf")
   expect tab.is_visible("WOLF isn't listed. 0 words with WOLF.")
 }

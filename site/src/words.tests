@@ -4,7 +4,7 @@ import ./herd { Ox, ring_size }
 import ./playing { lose }
 
 test "the list is in order, so no word is in it twice" {
-  expect listed.size > 3000
+  expect listed.size > 5500
   for at in 1..listed.size { expect listed[at - 1] < listed[at] }
 }
 
