@@ -1,5 +1,6 @@
-import test_tabs { css, open_tab }
-import ./playing { drawn_ring, lose, tally }
+import test_tabs { BrowserTab, css, open_tab }
+import ./night { Night }
+import ./playing { drawn_ring, hold_waves, lose, swap, tally }
 
 with test_tabs
 
@@ -35,4 +36,27 @@ test "a finished night can be shared, and its score is remembered" {
   tab.reload()
   tab.click("Another night")
   expect tab.texts(css(".seasons .badge")) == ["Best 42"]
+}
+
+const warning = "This gives up the night that you're playing."
+
+fn warns(tab: BrowserTab) -> Bool {
+  tab.click("New night")
+  is_shown = tab.is_visible(warning)
+  tab.click("Cancel")
+  is_shown
+}
+
+test "in wave 1 there's a warning after a swap or a hint, and at dawn there's none" {
+  set_time_limit(2m)
+  tab = open_tab("/")
+  expect not warns(tab)
+  swap(tab, 9, 10)
+  expect warns(tab)
+  tab.click("Undo")
+  expect not warns(tab)
+  tab.click("Hint (4)")
+  expect warns(tab)
+  _ = hold_waves(tab, Night(:autumn, 26), 5)
+  expect tab.is_visible("Dawn, and the wolves are gone") and not warns(tab)
 }
