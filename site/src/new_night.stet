@@ -44,7 +44,7 @@ pub view NewNight(on.close) {
         />
         <small>"A friend who enters the same number starts with the same ring."</small>
       </label>
-      if not game.tonight.is_over() and not game.tonight.reports.is_empty() {
+      if game.tonight.is_under_way() {
         <p class="warning">"This gives up the night that you're playing."</p>
       }
       <footer>

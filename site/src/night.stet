@@ -164,6 +164,26 @@ pub fn Night.is_over(self) -> Bool {
   @stage() is :dawn | :scattered
 }
 
+// Whether starting another night would give up something that the player has done in this one.
+pub fn Night.is_under_way(self) -> Bool {
+  claim result
+    == (not @is_over()
+      and (@has_charged
+        or @wave_number() > 1
+        or @wave.swaps_left() < 2
+        or @hints_left < @season.hints))
+
+  // An unfinished night that's given up without a word had nothing to lose.
+  claim if not result and not @is_over() {
+    @score() == 0
+      and @calves() == @season.calves
+      and @help == :nothing
+      and @wave.herd().oxen == @wave.opening.oxen
+  }
+
+  not @is_over() and not @reports.is_empty()
+}
+
 pub fn Night.score(self) -> Int {
   claim never panics
 

@@ -46,6 +46,19 @@ test "hints run out" {
   expect night.help == :words and night.wave.swaps.is_empty() and not night.can_hint()
 }
 
+test "a night is under way whenever it's unfinished and differs from a fresh one" (
+  moves: List<Move>,
+) {
+  fresh = Night(:autumn, 26)
+  var night = copy fresh
+  for move in moves {
+    night.play(move)
+    expect night.is_under_way() == (night != fresh and not night.is_over())
+    night.next_wave()
+    expect night.is_under_way() == (night != fresh and not night.is_over())
+  }
+}
+
 expect Night(:winter, 7) == Night(:winter, 7)
 expect Night(:winter, 7).wave != Night(:winter, 8).wave
 
