@@ -15,7 +15,7 @@ It's written in Stet, whose pages are experimental. It has only been tried in Ch
 - **A join needs one word for each wolf.** Each one that breaks costs a calf, and the night is lost with the last calf.
 - **You score** 10 for each wolf turned back, plus the strength of all the joins, and 50 for each calf at dawn.
 - **Hint** names words that would hold, and a second hint makes the swaps. **Words** searches the list.
-- **New night** offers 5, 8 or 12 waves. A night's number decides its luck, so a friend can play the same one. The browser keeps your game and your best scores.
+- **New night** offers 5, 8 or 12 waves. A night's number decides its luck, so a friend can play the same one. It warns you if you'd give up a night that's under way. The browser keeps your game and your best scores.
 
 ## The rules that it keeps
 
@@ -41,6 +41,7 @@ A night:
 - A charge scores 10 for each wolf turned back, plus the wall, and 50 for each calf if it brings the dawn. Nothing else changes the score.
 - The night ends when the last calf goes or the season's last wave has charged, and never before or after.
 - While there are hints left, a wave's first moves nothing, and its second leaves a ring that holds. Each costs one hint, and showing the second again is free.
+- A night counts as under way, which is when New night warns, exactly if it isn't over and a wave has charged, a swap stands or a hint has been spent.
 - Recording a night keeps the higher of its score and the season's best, and leaves the other seasons alone.
 
 ### Where the proofs stop

@@ -181,7 +181,8 @@ pub fn Night.is_under_way(self) -> Bool {
       and @wave.herd().oxen == @wave.opening.oxen
   }
 
-  not @is_over() and not @reports.is_empty()
+  if @is_over() { return false }
+  not @reports.is_empty() or not @wave.swaps.is_empty() or @hints_left < @season.hints
 }
 
 pub fn Night.score(self) -> Int {
