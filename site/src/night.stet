@@ -33,7 +33,7 @@ table hints_spent_on(help: Help) -> Int {
 }
 
 // What came of one charge. `held` and `broken` count joins, and `wall` is the strength of them all.
-pub data Report { held: u8, broken: u8, wolves_turned: u8, wall: u16 }
+pub data Report { held: u8, broken: u8, wolves_turned: u8, wall: u32 }
 pub Report is Json
 
 pub fn Report.points(self) -> Int { Int(@wolves_turned) * points_per_wolf + @wall }
@@ -88,7 +88,7 @@ fn report_on(wave: Wave) -> Report {
     held: u8(held.size),
     broken: u8(wave.packs.size - held.size),
     wolves_turned: u8(held.sum(pack => pack.wolves)),
-    wall: u16(wall_of(wave.herd()).sum()),
+    wall: u32(wall_of(wave.herd()).sum()),
   }
 }
 
