@@ -109,11 +109,26 @@ test "holding every wave brings the dawn, and the score adds up" {
 
   _ = hold_waves(tab, fourth, 2)
   expect tab.is_visible("You kept 3 of 3 calves safe, for 150 more points.")
+  expect tab.is_visible("No safe ring had a stronger wall. Well found!")
   points = tab.texts(css(".turn li b")).filter_map(text => text.to_int())
   expect points.size == 5 and tally(tab)[3] == "{points.sum() + 150}"
   expect tab.is_visible("377 points") and tab.is_visible("Your best is 377")
   tab.click("Copy result")
   expect tab.copied() == "The Musk Ox Ring: First Frost, night 26\n🟩🟩🟩🟩🟩 377 points"
+}
+
+test "if a join breaks in the last wave, dawn names the words that would have held" {
+  set_time_limit(2m)
+  tab = open_tab("/")
+  _ = hold_waves(tab, Night(:autumn, 26), 4)
+
+  // NOES holds one of the two joins. The best safe ring is SLAPTDOTHANE.
+  swap(tab, 8, 10)
+  expect drawn_ring(tab) == "SLAPTDHTANOE"
+  tab.click("Stand firm")
+  tab.click("Let them come")
+  expect tab.is_visible("You kept 2 of 3 calves safe, for 100 more points.")
+  expect tab.texts(css(".lesson")) == ["DOT, DOTH and THANES would have held."]
 }
 
 // The eighth wave of a night whose first seven all held, for 315 points.
