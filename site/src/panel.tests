@@ -1,6 +1,9 @@
+import json
 import test_tabs { BrowserTab, css, open_tab }
-import ./night { Night }
+import ./herd { Swap }
+import ./night { Night, Stage }
 import ./playing { drawn_ring, hold_waves, lose, swap, tally }
+import ./search
 
 with test_tabs
 
@@ -168,4 +171,42 @@ test "a night that isn't finished sets no record" {
   tab.click("New night")
   expect tab.is_visible("This gives up the night that you're playing.")
   expect tab.count(css(".seasons .badge")) == 0
+}
+
+// The swaps for the strongest safe ring, for the weakest one, and for a ring that breaks.
+fn ways_to_stand(night: Night) -> List<List<Swap>> {
+  safe = search.defenses(night.wave.opening, max_swaps)
+    .filter(it => night.wave.packs.all(pack => pack.is_held_by(it.strengths[pack.join])))
+  weakest = safe.min_by(it => it.strengths.sum()) else panic("no ring is safe")
+  [night.wave.answer, weakest.swaps, []]
+}
+
+fn after_charge(take night: Night, swaps: [Swap]) -> Night {
+  for it in swaps { night.play(:swap(it)) }
+  night.play(:charge)
+  night
+}
+
+test "every charge has its lesson, once, however it goes and whatever comes next" {
+  set_time_limit(2m)
+  tab = open_tab("/")
+  var seen = Set<Stage>()
+  for waves_lost in [0, 2] {
+    var night = Night(:autumn, 26)
+    while not night.is_over() {
+      for swaps in ways_to_stand(night) {
+        charged = after_charge(night, swaps)
+        tab.store(:local, "night", json.encode(charged))
+        lesson = phrases.lesson(charged.wave)
+        expect tab.texts(css(".turn p")).count(text => text.ends_with(lesson)) == 1
+        seen.add(charged.stage())
+      }
+
+      swaps: List<Swap> = if night.wave_number() <= waves_lost { [] } else { night.wave.answer }
+      night = after_charge(night, swaps)
+      night.next_wave()
+    }
+  }
+
+  expect seen.has(:charged) and seen.has(:dawn) and seen.has(:scattered)
 }
