@@ -14,6 +14,7 @@ It's written in Stet, whose pages are experimental. It has only been tried in Ch
 - **To swap,** click two oxen, or drag one onto another. Or Tab to the ring, move by the arrows or by typing a letter, and press Enter. You can undo until you press **Stand firm**.
 - **A join needs one word for each wolf.** Each one that breaks costs a calf, and the night is lost with the last calf.
 - **You score** 10 for each wolf turned back, plus the strength of all the joins, and 50 for each calf at dawn.
+- **After every charge,** including the last, the page compares your ring with the best safe one.
 - **Hint** names words that would hold, and a second hint makes the swaps. **Words** searches the list.
 - **New night** offers 5, 8 or 12 waves. A night's number decides its luck, so a friend can play the same one. It warns you if you'd give up a night that's under way. The browser keeps your game and your best scores.
 
@@ -60,7 +61,9 @@ A night:
 
 - How many wolves each wave brings within those limits, and that a night's number always deals the same waves.
 - Which of the oxen that step out takes which place.
-- Saving and reloading, including saves from the first version and the warning for one that can't be read, and that only a finished night sets a record.
+- Saving and reloading, including saves from earlier versions, the warning for one that can't be read, that the best scores outlast it, and that only a finished night sets a record.
+- That the list has the words that the owner asked for, every word that counted before, and the endings that go with its verbs. Nothing checks that a listed word is real.
+- That a newcomer's first night opens with words that overlap and a word that wraps.
 - The sentences, the words that a hint names, the word finder, and all the drawing and controls. The tests run the sound's code, but can't hear it.
 
 site/src/model.tests has a plain version of the game. It's compared with generated nights, and with what the page shows at every swap of a long one.

@@ -23,6 +23,8 @@ pub view Turn() {
       <p>{phrases.advice(game.tonight, game.picked)}</p>
     </div>
     if game.tonight.is_over() {
+      // A lost night has its lesson in the advice.
+      if game.tonight.stage() == :dawn { <Lesson/> }
       <Ending/>
     } else {
       <ul class="packs">
@@ -108,8 +110,12 @@ fn go_on() {
   Window.focus("place-0")
 }
 
-view Aftermath() {
+view Lesson() {
   <p class="lesson">{phrases.lesson(game.tonight.wave)}</p>
+}
+
+view Aftermath() {
+  <Lesson/>
   <button id="go-on" class="primary" on.click={if event.click_count < 2 { go_on() }}>
     "Next wave"
   </button>
