@@ -42,7 +42,7 @@ A night:
 - A charge scores 10 for each wolf turned back, plus the wall, and 50 for each calf if it brings the dawn. Nothing else changes the score.
 - The night ends when the last calf goes or the season's last wave has charged, and never before or after.
 - While there are hints left, a wave's first moves nothing, and its second leaves a ring that holds. Each costs one hint, and showing the second again is free.
-- A night counts as under way, which is when New night warns, exactly if it isn't over and a wave has charged, a swap stands or a hint has been spent.
+- A night counts as under way exactly if it isn't over, and a wave has charged, a swap stands or a hint has been spent. That New night then shows its warning is only tested.
 - Recording a night keeps the higher of its score and the season's best, and leaves the other seasons alone.
 
 ### Where the proofs stop
@@ -62,7 +62,7 @@ A night:
 - How many wolves each wave brings within those limits, and that a night's number always deals the same waves.
 - Which of the oxen that step out takes which place.
 - Saving and reloading, including saves from earlier versions, the warning for one that can't be read, that the best scores outlast it, and that only a finished night sets a record.
-- That the list has the words that the owner asked for, every word that counted before, and the endings that go with its verbs. Nothing checks that a listed word is real.
+- That the list has the words that the owner asked for and every word that counted before. A word that's listed with -ED also has its -S and -ING forms, apart from a few rare ones. Nothing checks that a listed word is real.
 - That a newcomer's first night opens with words that overlap and a word that wraps.
 - The sentences, the words that a hint names, the word finder, and all the drawing and controls. The tests run the sound's code, but can't hear it.
 
