@@ -17,6 +17,8 @@ It's written in Stet, whose pages are experimental. It has only been tried in Ch
 - **After every charge,** including the last, the page compares your ring with the best safe one.
 - **Hint** names words that would hold, and a second hint makes the swaps. **Words** searches the list.
 - **New night** offers 5, 8 or 12 waves. A night's number decides its luck, so a friend can play the same one. It warns you if you'd give up a night that's under way. The browser keeps your game and your best scores.
+- **Journal** lists the waves that have charged. Choose one to see it as it opened, as it was played, or with its best ring. **Try again** practises it, with no hints. Neither changes your night, and **Back to the night** or a reload returns to it.
+- **Copy result** ends with a link, which needs no server. It opens a card with your squares and score, from which a friend can play the same night or read your journal. Only **Play this night** replaces their own.
 
 ## The rules that it keeps
 
@@ -75,6 +77,11 @@ site/src/model.tests has a plain version of the game. It's compared with generat
 - Among joins that are equally weak, the wolves take one at random that leaves the player enough ways to hold.
 - An ox between a join that holds and one that breaks has withstood an attack, so it rests.
 - Resting oxen can't be swapped.
+- A wave is "Not recorded" if an older save didn't keep its ring, or if it no longer fits the word list. The night goes on either way. An older save does have the ring of a wave that has just charged, so that one can be opened.
+- A night that has such a wave, or that its number would now deal differently, gets a link with no result. A link whose moves would give other rings, wolves or points than the sender's, as they may after a change to the word list, can't be read.
+- A link's card takes the place of the ring, since your own night may be the same one. A reload in a friend's journal goes back to the card.
+- "That link couldn't be read." stays until your next move.
+- If another tab starts a new night while you look back at the old one, you're returned to the new night.
 
 ## The code
 
