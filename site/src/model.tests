@@ -89,6 +89,7 @@ test "a night agrees with the plain version, and can be saved after every move" 
   set_time_limit(2m)
   var played = Night(season, number)
   var plain = Plain { ..Plain(played), calves: season.calves, score: 0 }
+  var charged = List<wave.Wave>()
   for wave_number in 1..=season.waves {
     steps: List<Step> = turns.get(wave_number - 1) else [:answer]
     for move in steps.flat_map(step => moves_for(step, played.wave.answer)) {
@@ -98,6 +99,8 @@ test "a night agrees with the plain version, and can be saved after every move" 
     }
 
     expect json.try_decode<Night>(json.encode(played)) == played
+    expect played.charged_wave(wave_number) is none
+    charged.push(played.wave)
     plain.charge(played.wave.packs)
     played.play(:charge)
     is_dawn = wave_number == season.waves and plain.calves > 0
@@ -109,6 +112,8 @@ test "a night agrees with the plain version, and can be saved after every move" 
     played.next_wave()
     expect spell(played.wave.herd()).replace(" ", "").bytes == plain.standing()
   }
+
+  for at, it in charged { expect played.charged_wave(at + 1) == it }
 }
 
 // Shows this night on the page, and compares all that's drawn of its wave with a plain count.

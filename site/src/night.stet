@@ -2,7 +2,7 @@
 import json { Json }
 import random
 import ./herd { Herd, Swap, ring_size, traded }
-import ./wave { Pack, Wave, is_same_attack, max_pack_size, max_packs, strength, wall_of }
+import ./wave { Memory, Pack, Wave, is_same_attack, max_pack_size, max_packs, strength, wall_of }
 import ./wolves
 
 pub const points_per_wolf = 10
@@ -102,6 +102,8 @@ pub type Night {
   pub readonly has_charged: Bool = false,
   pub readonly help: Help = :nothing,
   pub readonly hints_left: Size,
+  // The waves that came just before this one, in order. An older save lacks the first of them.
+  earlier: List<Memory> = [],
 }
   // A saved night is refused unless its parts agree in these ways.
   claim if @has_charged {
@@ -128,7 +130,7 @@ pub fn Night.new(season: Season, number: NightNumber) -> Night {
   claim result.stage() == :planning and result.wave_number() == 1 and result.wave.swaps.is_empty()
   claim result.calves() == season.calves and result.score() == 0
   claim result.hints_left == season.hints and result.help == :nothing
-  claim result.wave.has_best_answer()
+  claim result.wave.has_best_answer() and result.reports.is_empty()
 
   var rng = random.new(number)
   wave = wolves.gather(opening_herd(edit rng), wolves.threat_of(1), edit rng)
@@ -192,6 +194,26 @@ pub fn Night.score(self) -> Int {
   @reports.sum(report => report.points()) + bonus
 }
 
+// The wave with this number, as it stood when the wolves charged. Returns none if it hasn't
+// charged, or if it wasn't recorded.
+pub fn Night.charged_wave(self, number: Int) -> Wave? {
+  // A ring is never shown beside points that it didn't score.
+  claim if result is some(wave) {
+    1 <= number <= @reports.size and report_on(wave) == @reports[number - 1]
+  }
+
+  claim if number == @wave_number() {
+    if @has_charged { result == @wave } else { result is none }
+  }
+
+  if number < 1 or number > @reports.size { return none }
+  waves_ago = @wave_number() - number
+  if waves_ago == 0 { return @wave }
+  if waves_ago > @earlier.size { return none }
+  wave = try @earlier[@earlier.size - waves_ago].wave()
+  if report_on(wave) == @reports[number - 1] { wave } else { none }
+}
+
 // Everything that the player can do to a wave.
 pub type Move = swap(Swap) | undo | hint | charge
 
@@ -200,6 +222,9 @@ pub fn Night.play(edit self, move: Move) {
   claim is_same_attack(@wave, old @wave)
   claim @season == old @season and @number == old @number and @wave_number() == old @wave_number()
   claim if old @has_charged { identical(self, old self) }
+
+  // No move rewrites an earlier wave.
+  claim every number in 1..@wave_number() { @charged_wave(number) == old @charged_wave(number) }
 
   // No calf is lost unless a charge breaks a join.
   claim if move != :charge or @wave.holds() { @calves() == old @calves() }
@@ -287,7 +312,11 @@ pub fn Night.next_wave(edit self) {
   claim @season == old @season and @number == old @number and @reports == old @reports
   claim @calves() == old @calves() and @score() == old @score() and @hints_left == old @hints_left
 
+  // Every wave that has charged is remembered just as it was.
+  claim every number in 1..=@reports.size { @charged_wave(number) == old @charged_wave(number) }
+
   if @stage() != :charged { return }
+  @earlier.push(@wave.memory())
   coming = @reports.size + 1
   var rng = random.stream(@number, coming)
   @wave = wolves.gather(@wave.rested(), wolves.threat_of(coming), edit rng)

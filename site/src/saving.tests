@@ -1,5 +1,6 @@
 import json
 import test_tabs { css, open_blank_tab }
+import ./herd { Swap }
 import ./night { Night }
 import ./playing { drawn_ring, lose, tally }
 
@@ -175,4 +176,41 @@ test "a night that no longer fits the list is given up, and the best score is ke
   tab.reload()
   tab.click("New night")
   expect tab.texts(css(".seasons .badge")) == ["Best 380"]
+}
+
+// The last page without a journal saved this in wave 3 of night 26, after two waves that held.
+const before_journal: [u8] = embed "saves/before_journal.json"
+
+fn recorded(night: Night) -> List<Int> {
+  [0, 1, 2, 3, 4, 5, 6].filter(number => night.charged_wave(number) is not none)
+}
+
+test "an older save has no earlier rings, and records each wave that charges from then on" {
+  var night = json.decode<Night>(before_journal)
+  expect recorded(night).is_empty()
+  night.play(:charge)
+  third = copy night.wave
+  night.next_wave()
+  expect recorded(night) == [3] and night.charged_wave(3) == third
+  night.play(:charge)
+  expect recorded(night) == [3, 4]
+  expect recorded(json.decode<Night>(charged)) == [3]
+}
+
+// A change to the word list can move a ring's weakest join, or change its wall.
+test "an earlier wave that no longer fits is forgotten, and the night goes on" {
+  var night = Night(:autumn, 26)
+  for wave in 1..=2 {
+    if wave == 1 { night.play(:swap(Swap { first: 9, second: 10 })) }
+    night.play(:charge)
+    night.next_wave()
+  }
+
+  saved = json.encode(night)
+  expect recorded(json.decode<Night>(saved)) == [1, 2]
+  (before, after) = each(
+    (`"join":7,"wolves":1`, `"join":9,"wolves":1`),
+    (`"wolves_turned":1,"wall":12`, `"wolves_turned":1,"wall":11`),
+  )
+  expect recorded(json.decode<Night>(saved.replace(before, after))) == [2]
 }

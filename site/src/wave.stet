@@ -160,6 +160,24 @@ pub fn Wave.of(opening: Herd, plan: Plan) -> Wave? {
   Wave { opening, packs: plan.packs, answer: plan.answer }
 }
 
+// A wave as a night remembers it. Nothing here depends on the word list, so a change to the list
+// can cost a saved night this wave, but not the night itself.
+pub data Memory { opening: Herd, packs: List<Pack>, answer: List<Swap>, swaps: List<Swap> }
+pub Memory is Json
+
+pub fn Wave.memory(self) -> Memory {
+  claim result.wave() == self
+
+  Memory { opening: @opening, packs: @packs, answer: @answer, swaps: @swaps }
+}
+
+// Returns none if the wave breaks a rule.
+pub fn Memory.wave(self) -> Wave? {
+  if @swaps.size > max_swaps { return none }
+  dealt = try Wave.of(@opening, Plan { packs: @packs, answer: @answer })
+  Wave { ..dealt, swaps: @swaps }
+}
+
 // The herd as it stands now.
 pub fn Wave.herd(self) -> Herd {
   claim result.oxen == rearranged(@opening.oxen, @swaps)

@@ -1,0 +1,1 @@
+{"season":"autumn","number":26,"wave":{"opening":{"oxen":["hilda","einar","anouk","pipaluk","elka","dagny","ivalu","tuuli","olaf","nuka","tora","malik","leif","runa","gudrun","astrid","ebba","sila"]},"packs":[{"join":10,"wolves":1},{"join":11,"wolves":1}],"answer":[{"first":0,"second":6},{"first":1,"second":10}],"swaps":[]},"reports":[{"held":1,"broken":0,"wolves_turned":1,"wall":30},{"held":1,"broken":0,"wolves_turned":2,"wall":32}],"has_charged":false,"help":"nothing","hints_left":4}
