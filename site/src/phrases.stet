@@ -91,7 +91,7 @@ pub fn answer_words(wave: Wave) -> Text {
 // Compares what the player did with the best that they could have done.
 pub fn lesson(wave: Wave) -> Text {
   match wave.ranking() {
-    :breaks => "{answer_words(wave)} would have held."
+    :breaks => "{words_against(wave, wave.at_best().herd())} would have held."
     :unbeaten => "No safe ring had a stronger wall. Well found!"
     :weaker_than(swaps) => {
       best = after_swaps(wave.opening, swaps)

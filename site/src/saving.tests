@@ -2,7 +2,9 @@ import json
 import test_tabs { css, open_blank_tab }
 import ./herd { Swap }
 import ./night { Night }
+import ./phrases
 import ./playing { drawn_ring, lose, tally }
+import ./wave { wall_of }
 
 // The first version of the page saved these, during night 26 of First Frost.
 const planning: [u8] = embed "saves/planning.json"
@@ -110,6 +112,14 @@ test "a saved answer that isn't the best doesn't pass for the best" with test_ta
   expect tally(tab)[2] == "2"
   expect tab.texts(css(".lesson"))
     == ["The best safe ring had a wall of 22, and met the wolves with TROT, ROT and ROTA."]
+}
+
+test "nor does it pass for the best in the lesson of a wave that broke" {
+  best = `{"first":0,"second":8},{"first":7,"second":10}`
+  stale = planning.replace(best, `{"first":0,"second":7},{"first":2,"second":10}`)
+  wave = json.decode<Night>(stale).wave
+  expect wall_of(wave.at_best().herd()).sum() == 22
+  expect phrases.lesson(wave) == "TROT, ROT and ROTA would have held."
 }
 
 const lost_night = "Your saved night couldn't be read, so this is a new one."

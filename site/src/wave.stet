@@ -264,6 +264,19 @@ pub fn Wave.ranking(self) -> Ranking {
   :weaker_than(best)
 }
 
+// The same wave with a strongest safe ring. That's the player's own, if it's unbeaten.
+pub fn Wave.at_best(self) -> Wave {
+  claim is_same_attack(result, self)
+  claim would_hold(result.herd(), @packs) and is_best(@opening, @packs, result.swaps)
+  claim if would_hold(@herd(), @packs) and is_best(@opening, @packs, @swaps) { result == self }
+
+  match @ranking() {
+    :breaks => Wave { ..self, swaps: @best_swaps() }
+    :weaker_than(best) => Wave { ..self, swaps: best }
+    :unbeaten => self
+  }
+}
+
 // The places on either side of a join that holds. An ox between two such joins is listed once.
 pub fn Wave.tired(self) -> List<Place> {
   claim result.size <= resting_size
