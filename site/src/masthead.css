@@ -3,7 +3,7 @@ p { margin: 0 0 0.6rem; color: #e4ecff; }
 .warning { margin: 0.6rem 0 0; color: var(--gold); }
 
 .tools { display: flex; flex-wrap: wrap; gap: 0.3rem; }
-button:not(.icon) { flex: 1 0 auto; }
+button:not(.icon) { flex: 1 0 auto; gap: 0.25rem; padding-inline: 0.4rem; }
 
 @media (max-width: 56rem) {
   h1 { display: inline; margin-inline-end: 0.6rem; font-size: 1.45rem; }

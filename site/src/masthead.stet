@@ -2,11 +2,12 @@
 import icons { Icon }
 import ./game
 import ./help { Help }
+import ./journal_sheet { JournalSheet }
 import ./new_night { NewNight }
 import ./sound
 import ./word_finder { WordFinder }
 
-pub type Sheet = help | words | new_night
+pub type Sheet = help | words | journal | new_night
 
 var showing: Sheet? = none
 
@@ -18,6 +19,9 @@ pub view Masthead() {
   <div class="tools">
     <button class="small" on.click={open(:help)}><Icon name={icons.book_open}/>"Rules"</button>
     <button class="small" on.click={open(:words)}><Icon name={icons.search}/>"Words"</button>
+    <button id="journal" class="small" on.click={open(:journal)}>
+      <Icon name={icons.notebook_text}/>"Journal"
+    </button>
     <button class="small" on.click={open(:new_night)}>
       <Icon name={icons.moon_star}/>"New night"
     </button>
@@ -37,6 +41,7 @@ pub view Masthead() {
     match sheet {
       :help => <Help on.close={@showing = none}/>
       :words => <WordFinder on.close={@showing = none}/>
+      :journal => <JournalSheet on.close={@showing = none}/>
       :new_night => <NewNight on.close={@showing = none}/>
     }
   }

@@ -47,3 +47,35 @@ pub fn lose(tab: BrowserTab) {
     tab.click("Let them come")
   }
 }
+
+// Makes this ring by the fewest swaps, and stands firm.
+pub fn stand_with(tab: BrowserTab, ring: Str) {
+  make(tab, ring)
+  tab.click("Stand firm")
+}
+
+pub fn make(tab: BrowserTab, ring: Str) {
+  var letters = drawn_ring(tab).into_bytes()
+  for place in 0..ring_size {
+    if letters[place] == ring[place] { continue }
+    others = List.filled_by(ring_size, at => at)
+      .filter(at => letters[at] == ring[place] and letters[at] != ring[at])
+    other = others.max_by(at => ring[at] == letters[place]) else panic("no ox wears that letter")
+    swap(tab, place, other)
+    letters.swap(place, other)
+  }
+
+  expect drawn_ring(tab) == ring
+}
+
+// The rows of the journal, which has to be open.
+pub fn journal_rows(tab: BrowserTab) -> List<Text> {
+  tab.texts(css("dialog td")).chunks(4).map(cells => cells.join(" / "))
+}
+
+pub fn read_journal(tab: BrowserTab) -> List<Text> {
+  tab.click("Journal")
+  rows = journal_rows(tab)
+  tab.click("Close")
+  rows
+}

@@ -1,0 +1,39 @@
+// The dialog that lists a night's waves.
+import extra/data_table
+import widgets/dialog
+import ./game
+import ./journal { Entry }
+
+// The table's code is large, so it's fetched once the page has opened.
+pub lazy view JournalSheet(on.close) {
+  live columns = [
+    data_table.column("number", "Wave", sortable: false),
+    data_table.column("has_held", "Ring", sortable: false),
+    data_table.column("points", "Points", sortable: false),
+    data_table.column("wall", "Wall", sortable: false),
+  ]
+  live waves = data_table.table(journal.entries(game.tonight), it => "{it.number}", @columns)
+
+  <dialog.Dialog aria-label="Your journal" on.close={on.close()}>
+    <div class="stack">
+      <h2>"Your journal"</h2>
+      if @waves.records.is_empty() {
+        <p>"No wave has charged yet, so there's nothing to look back at."</p>
+      } else {
+        <data_table.Table table={@waves} label="Waves" cards={false} cell={Cell}/>
+      }
+      <button on.click={on.close()}>"Close"</button>
+    </div>
+  </dialog.Dialog>
+}
+
+view Cell(entry: Entry, field: Text) {
+  match field {
+    "number" => "Wave {entry.number}"
+    "has_held" => <b class.held={entry.has_held}>
+      if entry.has_held { "held" } else { "broke" }
+    </b>
+    "points" => "{entry.points}"
+    else => if entry.best_wall is some(best) { "{entry.wall}, best {best}" } else { "Not recorded" }
+  }
+}

@@ -1,0 +1,43 @@
+import test_tabs { css, open_tab }
+import ./playing { drawn_ring, journal_rows, lose, read_journal, stand_with }
+
+with test_tabs
+
+test "the journal lists only the waves that have charged, and survives a reload" {
+  tab = open_tab("/")
+  tab.click("Journal")
+  expect journal_rows(tab).is_empty()
+  expect tab.is_visible("No wave has charged yet, so there's nothing to look back at.")
+  tab.click("Close")
+  stand_with(tab, "HEAGEDITEAPS")
+  listed: List<Text> = ["Wave 1 / held / 22 / 12, best 30"]
+  expect read_journal(tab) == listed
+  tab.click("Next wave")
+  expect read_journal(tab) == listed
+  tab.reload()
+  expect read_journal(tab) == listed
+}
+
+test "a lost night is listed to its last wave, and a new night empties the journal" {
+  tab = open_tab("/")
+  lose(tab)
+  expect read_journal(tab)[..2]
+    == ["Wave 1 / broke / 14 / 14, best 30", "Wave 2 / broke / 14 / 14, best 30"]
+  expect read_journal(tab).size == 3
+  tab.click("Replay")
+  expect read_journal(tab).is_empty()
+}
+
+const before_journal: [u8] = embed "saves/before_journal.json"
+
+test "an older save's waves are listed as not recorded, and later ones are recorded" {
+  tab = open_tab("/")
+  tab.store(:local, "night", before_journal.utf8_lossy())
+  tab.reload()
+  expect drawn_ring(tab) == "HEAPEDITONTM" and tab.count(css("p.warning")) == 0
+  older: List<Text> = ["Wave 1 / held / 40 / Not recorded", "Wave 2 / held / 52 / Not recorded"]
+  expect read_journal(tab) == older
+  stand_with(tab, "ITAPEDHTONEM")
+  tab.click("Next wave")
+  expect read_journal(tab) == older + ["Wave 3 / held / 44 / 24, best 24"]
+}
