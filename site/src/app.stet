@@ -2,6 +2,7 @@ import widgets/dialog
 import widgets/toasts
 import ./game
 import ./keys
+import ./looking { Banner, LookingBack }
 import ./masthead { Masthead }
 import ./panel { Tally, Turn }
 import ./places { Places }
@@ -10,18 +11,24 @@ import ./sky { Sky }
 import ./strip { Strip }
 
 // The sky hints at morning as the waves pass, but the sun only rises on a herd that held out.
-live dawn = if game.tonight.stage() == :dawn {
+live dawn = if game.is_dawn {
   1.0
 } else {
-  0.2 * F64(game.tonight.wave_number() - 1) / F64(game.tonight.season.waves)
+  0.2 * F64(game.wave_number - 1) / F64(game.tonight.season.waves)
 }
 
 view Page() {
   <main class="dark" on.keydown={keys.press(event)}>
     <Sky dawn={@dawn}/>
     <header><Masthead/></header>
+    <div class="standing">
+      if game.look is some(look) { <Banner look={look}/> } else { <Tally/> }
+    </div>
     <div class="field"><Scene/><Places/></div>
-    <div class="side"><Tally/><Strip/><Turn/></div>
+    <div class="side">
+      <Strip/>
+      if game.look is some(look) { <LookingBack look={look}/> } else { <Turn/> }
+    </div>
     <dialog.ConfirmDialog/>
     <toasts.ToastList/>
   </main>

@@ -1,8 +1,10 @@
-// The night that's being played, and what the views read from it.
+// The night that's being played, the wave that's being looked back at, and what the views read from
+// it.
 import storage
 import widgets/toasts
 import ./geometry { Point }
 import ./herd { Place, Swap }
+import ./journal { Look, Viewpoint }
 import ./night { Move, Night, NightNumber, Season }
 import ./records { Records }
 import ./sound
@@ -11,7 +13,7 @@ import ./wave { readings_of, wall_of }
 // This night opens with words that overlap and words that wrap, so it shows a newcomer both.
 const first_night = 26
 
-live saved = storage.slot("night", Night(:autumn, first_night), on.outside_change: put_back())
+live saved = storage.slot("night", Night(:autumn, first_night), on.outside_change: catch_up())
 
 // A change to the word list can make a saved night unreadable, so the scores are kept apart.
 live scores = storage.slot("records", Records {})
@@ -20,11 +22,22 @@ pub live is_night_unreadable = @saved.is_unreadable
 pub live are_scores_unreadable = @scores.is_unreadable
 
 pub live tonight = @saved.value
-pub live standing = @tonight.wave.herd()
+
+// While there's one of these, the page shows it in place of tonight's wave.
+pub var look: Look? = none
+
+pub live shown = if @look is some(look) { look.wave() } else { @tonight.wave }
+pub live wave_number = @look?.number else @tonight.wave_number()
+pub live calves = @look?.calves else @tonight.calves()
+pub live has_charged = @look is none and @tonight.has_charged
+pub live is_dawn = @look is none and @tonight.stage() == :dawn
+pub live is_locked = @look is not none or @has_charged
+
+pub live standing = @shown.herd()
 pub live strengths = wall_of(@standing)
 pub live readings = readings_of(@standing)
-pub live packs = @tonight.wave.packs
-pub live held = @tonight.wave.held()
+pub live packs = @shown.packs
+pub live held = @shown.held()
 
 // The ox that was clicked, and is waiting for a partner to swap with.
 pub var picked: Place? = none
@@ -37,10 +50,16 @@ pub live drop_place = if @carried is some(carry) { geometry.place_near(carry.to)
 
 pub fn letter_at(place: Place) -> Text { "{Char(@standing.oxen[place].letter)}" }
 
+pub fn is_marked(place: Place) -> Bool { @look is not none and @shown.has_moved(place) }
+
 pub fn best_in(season: Season) -> Int? { @scores.value.best_in(season) }
 
 pub fn play(move: Move) {
   put_back()
+  if @look is none { play_tonight(move) }
+}
+
+fn play_tonight(move: Move) {
   before = copy @tonight
   @saved.change(it => it.play(move))
   played = copy @tonight
@@ -52,14 +71,34 @@ pub fn play(move: Move) {
 pub fn next_wave() { @saved.change(it => it.next_wave()) }
 
 pub fn start(season: Season, number: NightNumber) {
-  put_back()
+  back_to_night()
   @saved.set(Night(season, number))
+}
+
+pub fn look_at(number: Int) {
+  put_back()
+  @look = Look.of(@tonight, number)
+}
+
+pub fn look_from(viewpoint: Viewpoint) {
+  if edit @look is some(look) { look.viewpoint = viewpoint }
+}
+
+pub fn back_to_night() {
+  put_back()
+  @look = none
+}
+
+// Another tab has moved. If it began a new night, the wave that's showing has left the journal.
+fn catch_up() {
+  put_back()
+  if @look is some(look) and @tonight.charged_wave(look.number) != look.played { @look = none }
 }
 
 // Whether an ox can be moved now. If the swaps have run out, this tells the player.
 fn ask_to_move() -> Bool {
-  if @tonight.has_charged { return false }
-  if @tonight.wave.swaps_left() > 0 { return true }
+  if @is_locked { return false }
+  if @shown.swaps_left() > 0 { return true }
   toasts.show("Both swaps are used. Undo one to try another.", duration: 3s)
   false
 }

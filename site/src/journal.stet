@@ -1,7 +1,7 @@
-// What the journal says of a night's waves.
+// What the journal says of a night's waves, and how one of them is looked back at.
 import fields
 import ./night { Night }
-import ./wave { wall_of }
+import ./wave { Wave, is_best, is_same_attack, wall_of, would_hold }
 
 // `best_wall` is none if the wave wasn't recorded.
 pub data Entry { number: Int, has_held: Bool, points: Int, wall: Int, best_wall: Int? }
@@ -35,4 +35,45 @@ fn best_wall_in(night: Night, number: Int) -> Int? {
 
   played = try night.charged_wave(number)
   wall_of(played.at_best().herd()).sum()
+}
+
+pub table Viewpoint | title: Str {
+  opened            | "As it opened"
+  played            | "As played"
+  best              | "Best ring"
+}
+
+// A wave that's been chosen from the journal. It's a copy, so nothing here can reach the night.
+pub type Look {
+  pub readonly number: Int,
+  pub readonly calves: Int,
+  pub readonly played: Wave,
+  pub viewpoint: Viewpoint = :played,
+}
+
+// Returns none if the wave hasn't charged, or wasn't recorded.
+pub fn Look.of(night: Night, number: Int) -> Look? {
+  claim result?.played == night.charged_wave(number)
+  claim if result is some(look) { look.number == number and look.wave() == look.played }
+
+  played = try night.charged_wave(number)
+  Look { number, calves: night.calves_before(number), played }
+}
+
+// The wave to draw.
+pub fn Look.wave(self) -> Wave {
+  claim is_same_attack(result, @played)
+  claim match @viewpoint {
+    :opened => result.swaps.is_empty()
+    :played => result == @played
+    :best => would_hold(result.herd(), @played.packs)
+      and is_best(@played.opening, @played.packs, result.swaps)
+      and (result == @played or @played.ranking() != :unbeaten)
+  }
+
+  match @viewpoint {
+    :opened => @played.as_opened()
+    :played => @played
+    :best => @played.at_best()
+  }
 }

@@ -14,22 +14,35 @@ pub lazy view JournalSheet(on.close) {
   ]
   live waves = data_table.table(journal.entries(game.tonight), it => "{it.number}", @columns)
 
+  fn choose(number: Int) {
+    game.look_at(number)
+    on.close()
+    Window.focus("banner")
+  }
+
   <dialog.Dialog aria-label="Your journal" on.close={on.close()}>
     <div class="stack">
       <h2>"Your journal"</h2>
       if @waves.records.is_empty() {
         <p>"No wave has charged yet, so there's nothing to look back at."</p>
       } else {
-        <data_table.Table table={@waves} label="Waves" cards={false} cell={Cell}/>
+        <p class="muted">"Choose a wave to see its rings, or to try it again."</p>
+        <data_table.Table table={@waves} label="Waves" cards={false}>
+          view cell(entry, field) {
+            <Cell entry={entry} field={field} on.choose={choose(entry.number)}/>
+          }
+        </data_table.Table>
       }
       <button on.click={on.close()}>"Close"</button>
     </div>
   </dialog.Dialog>
 }
 
-view Cell(entry: Entry, field: Text) {
+view Cell(entry: Entry, field: Str, on.choose) {
   match field {
-    "number" => "Wave {entry.number}"
+    "number" => <button class="small" disabled={entry.best_wall is none} on.click={on.choose()}>
+      "Wave {entry.number}"
+    </button>
     "has_held" => <b class.held={entry.has_held}>
       if entry.has_held { "held" } else { "broke" }
     </b>

@@ -1,5 +1,5 @@
 import test_tabs { css, open_tab }
-import ./playing { drawn_ring, journal_rows, lose, read_journal, stand_with }
+import ./playing { drawn_ring, journal_rows, look_at, lose, read_journal, stand_with }
 
 with test_tabs
 
@@ -36,8 +36,12 @@ test "an older save's waves are listed as not recorded, and later ones are recor
   tab.reload()
   expect drawn_ring(tab) == "HEAPEDITONTM" and tab.count(css("p.warning")) == 0
   older: List<Text> = ["Wave 1 / held / 40 / Not recorded", "Wave 2 / held / 52 / Not recorded"]
-  expect read_journal(tab) == older
+  tab.click("Journal")
+  expect journal_rows(tab) == older and tab.is_disabled("Wave 1") and tab.is_disabled("Wave 2")
+  tab.click("Close")
   stand_with(tab, "ITAPEDHTONEM")
   tab.click("Next wave")
   expect read_journal(tab) == older + ["Wave 3 / held / 44 / 24, best 24"]
+  look_at(tab, 3)
+  expect drawn_ring(tab) == "ITAPEDHTONEM"
 }

@@ -144,6 +144,13 @@ pub fn Night.calves(self) -> Int {
   max(0, @season.calves - calves_lost(@reports))
 }
 
+// The calves that were safe as the wave with this number began.
+pub fn Night.calves_before(self, number: Int) -> Int {
+  require 1 <= number <= @wave_number()
+
+  @season.calves - calves_lost(@reports[..number - 1])
+}
+
 pub fn Night.wave_number(self) -> Int {
   claim 1 <= result <= @season.waves
 

@@ -31,8 +31,3 @@ li b { flex: 0 0 3.4rem; padding: 0.4rem 0; border-radius: 0.45rem; background: 
 li div { display: grid; flex: 1; }
 li small { color: var(--pale); }
 li em { font-size: 0.8rem; font-style: normal; font-weight: 700; white-space: nowrap; }
-
-/* On a phone, the buttons need to be near the ring more than the tally does. */
-@media (max-width: 56rem) {
-  .tally { order: 1; }
-}

@@ -3,7 +3,7 @@ import icons { Icon }
 import widgets/dialog
 import ./ending { Ending }
 import ./game
-import ./phrases
+import ./phrases { Tense }
 import ./wall { words_across }
 import ./wave { Pack, max_swaps }
 
@@ -27,15 +27,19 @@ pub view Turn() {
       if game.tonight.stage() == :dawn { <Lesson/> }
       <Ending/>
     } else {
-      <ul class="packs">
-        for pack in game.packs { <PackRow pack={pack}/> }
-      </ul>
+      <Packs tense={if game.has_charged { :did } else { :will }}/>
       if game.tonight.has_charged { <Aftermath/> } else { <Planning/> }
     }
   </section>
 }
 
-view PackRow(pack: Pack) {
+pub view Packs(tense: Tense) {
+  <ul class="packs">
+    for pack in game.packs { <PackRow pack={pack} tense={tense}/> }
+  </ul>
+}
+
+view PackRow(pack: Pack, tense: Tense) {
   across = words_across(game.readings, pack.join)
   is_held = game.held.has(pack)
 
@@ -49,7 +53,7 @@ view PackRow(pack: Pack) {
         if across.is_empty() { "Nothing spans this join" } else { {across.join(", ")} }
       </small>
     </div>
-    <em>{phrases.verdict(is_held, game.tonight.has_charged)}</em>
+    <em>{phrases.verdict(is_held, tense)}</em>
   </li>
 }
 

@@ -13,11 +13,16 @@ pub fn join_name(standing: Herd, join: Join) -> Text {
   "{Char(standing.oxen[join].letter)}–{Char(standing.oxen[next_place(join)].letter)}"
 }
 
-pub table verdict(is_held: Bool, has_charged: Bool) -> Str {
-  true  | false => "Will hold"
-  false | false => "Will break"
-  true  | true  => "Held"
-  false | true  => "Broke"
+// Whether the charge is to come, has come, or is only imagined.
+pub type Tense = will | did | would
+
+pub table verdict(is_held: Bool, tense: Tense) -> Str {
+  true  | :will  => "Will hold"
+  false | :will  => "Will break"
+  true  | :did   => "Held"
+  false | :did   => "Broke"
+  true  | :would => "Would hold"
+  false | :would => "Would break"
 }
 
 pub fn headline(night: Night) -> Text {
@@ -98,6 +103,17 @@ pub fn lesson(wave: Wave) -> Text {
       "The best safe ring had a wall of {wall_of(best).sum()}, and met the wolves with {words_against(wave, best)}."
     }
   }
+}
+
+// Names the oxen of each swap as they stood when it was made.
+pub fn swaps_made(wave: Wave) -> Text {
+  if wave.swaps.is_empty() { return "No swaps." }
+  pairs = List.filled_by(wave.swaps.size, at => {
+    (oxen, swap) = (after_swaps(wave.opening, wave.swaps[..at]).oxen, wave.swaps[at])
+    "{oxen[swap.first].title} swapped with {oxen[swap.second].title}"
+  })
+
+  "{pairs.join(", and then ")}."
 }
 
 pub fn to_share(night: Night) -> Text {

@@ -36,6 +36,11 @@ fn move_focus(event: KeyEvent, from: Place) {
   Window.focus("place-{place}")
 }
 
+fn label_of(place: Place) -> Text {
+  label = "{game.letter_at(place)}, {game.standing.oxen[place].title}"
+  if game.is_marked(place) { "{label}, moved" } else { label }
+}
+
 pub view Places() {
   live drag = dragging.drag<Place>(
     on.lift: lift(value),
@@ -61,9 +66,9 @@ pub view Places() {
         id="place-{place}"
         class="plain"
         class.target={game.drop_place == place}
-        aria-label="{game.letter_at(place)}, {game.standing.oxen[place].title}"
+        aria-label={label_of(place)}
         aria-pressed={game.picked == place}
-        disabled={game.tonight.has_charged}
+        disabled={game.is_locked}
         style.left="{percent(at.x)}%"
         style.top="{percent(at.y)}%"
         on.click={game.choose(place)}

@@ -58,7 +58,8 @@ pub fn make(tab: BrowserTab, ring: Str) {
   var letters = drawn_ring(tab).into_bytes()
   for place in 0..ring_size {
     if letters[place] == ring[place] { continue }
-    others = List.filled_by(ring_size, at => at)
+    others = List
+      .filled_by(ring_size, at => at)
       .filter(at => letters[at] == ring[place] and letters[at] != ring[at])
     other = others.max_by(at => ring[at] == letters[place]) else panic("no ox wears that letter")
     swap(tab, place, other)
@@ -78,4 +79,9 @@ pub fn read_journal(tab: BrowserTab) -> List<Text> {
   rows = journal_rows(tab)
   tab.click("Close")
   rows
+}
+
+pub fn look_at(tab: BrowserTab, wave_number: Int) {
+  tab.click("Journal")
+  tab.click("Wave {wave_number}")
 }

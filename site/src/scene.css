@@ -2,12 +2,14 @@ svg { display: block; width: 100%; overflow: visible; user-select: none; }
 
 .drift { fill: none; stroke: white; stroke-width: 3; stroke-linecap: round; opacity: 0.35; }
 .caption { fill: #56688c; font-size: 12px; font-weight: 700; letter-spacing: 0.18em; text-anchor: middle; }
+.stamp { fill: #5b3fa8; font-size: 20px; font-weight: 800; letter-spacing: 0.12em; text-anchor: middle; }
 
 .ox { transition: translate 0.5s ease-in-out, scale 0.4s; }
 .ox.resting { scale: 0.56; }
 .ox.picked { scale: 1.1; }
 .ox.lifted { visibility: hidden; }
 .halo { fill: var(--gold); stroke: white; stroke-width: 3; }
+.moved .halo { stroke: #5b3fa8; stroke-dasharray: 9 6; }
 
 .calf { scale: 1.15; transition: opacity 0.8s 0.6s, translate 0.8s 0.6s; }
 .calf.lost { opacity: 0; }

@@ -14,17 +14,18 @@ pub view Scene() {
     viewBox="{corner} {corner} {scene_size} {scene_size}"
     role="img"
     aria-label="The herd in its ring"
-    class.charged={game.tonight.has_charged}
-    class.dawn={game.tonight.stage() == :dawn}
+    class.charged={game.has_charged}
+    class.dawn={game.is_dawn}
   >
     <Snow/>
+    if game.look is not none { <text class="stamp" y="-118">"LOOKING BACK"</text> }
     for pack in game.packs { <Trail pack={pack}/> }
     <Ribbons readings={game.readings}/>
     <Calves/>
 
     // The oxen are always drawn in the same order, so that each one glides to its new place.
     for ox in Ox.all key ox { <Adult ox={ox}/> }
-    for pack in game.packs { <Wolves key={game.tonight.wave_number()} pack={pack}/> }
+    for pack in game.packs { <Wolves key={game.wave_number} pack={pack}/> }
     for join in 0..ring_size { <Strength join={join}/> }
     <Carried/>
   </svg>
@@ -50,7 +51,7 @@ view Snow() {
 }
 
 view Calves() {
-  safe = game.tonight.calves()
+  safe = game.calves
 
   for calf in 0..game.tonight.season.calves {
     at = geometry.calf_point(calf, safe)
@@ -69,17 +70,19 @@ fn point_of(index: Int) -> Point {
 view Adult(ox: Ox) {
   index = game.standing.oxen.find(ox) else panic("an ox is missing")
   is_picked = game.picked == index
+  is_marked = index < ring_size and game.is_marked(index)
   at = point_of(index)
 
   <g
     class="ox"
     class.resting={index >= ring_size}
     class.picked={is_picked}
+    class.moved={is_marked}
     class.lifted={game.carried?.from == index}
     data-index={index}
     style.translate="{at.x}px {at.y}px"
   >
-    if is_picked { <circle class="halo" r="50"/> }
+    if is_picked or is_marked { <circle class="halo" r="50"/> }
     <OxFigure letter={ox.letter} is_asleep={index >= ring_size}/>
   </g>
 }

@@ -18,6 +18,7 @@ button {
 }
 
 button:disabled { opacity: 0.85; }
+button.moved { background: var(--gold); }
 button[aria-pressed="true"] { background: var(--gold); translate: 0 -4px; }
 
 .threat {

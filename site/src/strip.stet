@@ -39,8 +39,9 @@ pub view Strip() {
 view Tile(place: Place) {
   <button
     class="plain"
+    class.moved={game.is_marked(place)}
     aria-pressed={game.picked == place}
-    disabled={game.tonight.has_charged}
+    disabled={game.is_locked}
     on.click={game.choose(place)}
   >
     {game.letter_at(place)}

@@ -264,6 +264,16 @@ pub fn Wave.ranking(self) -> Ranking {
   :weaker_than(best)
 }
 
+// The same wave before the player moved.
+pub fn Wave.as_opened(self) -> Wave {
+  claim is_same_attack(result, self) and result.swaps.is_empty()
+
+  Wave { ..self, swaps: [] }
+}
+
+// Whether the swaps have left some other ox at this place.
+pub fn Wave.has_moved(self, place: Place) -> Bool { @herd().oxen[place] != @opening.oxen[place] }
+
 // The same wave with a strongest safe ring. That's the player's own, if it's unbeaten.
 pub fn Wave.at_best(self) -> Wave {
   claim is_same_attack(result, self)

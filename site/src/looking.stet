@@ -1,0 +1,41 @@
+// The cards that take the place of the night's own while a wave is looked back at.
+import widgets/tabs
+import ./game
+import ./journal { Look, Viewpoint }
+import ./panel { Packs }
+import ./phrases
+
+fn leave() {
+  game.back_to_night()
+  Window.focus("journal")
+}
+
+// The button lies where the tally does, so a double click can't go on to make a move in the night.
+pub view Banner(look: Look) {
+  <section class="banner card">
+    <h2 id="banner" tabindex="-1">"Looking back at wave {look.number}"</h2>
+    <button class="small" on.click={leave()}>"Back to the night"</button>
+  </section>
+}
+
+pub view LookingBack(look: Look) {
+  <section class="turn views card stack">
+    <tabs.Tabs
+      id="viewpoints"
+      aria-label="Views of this wave"
+      items={Viewpoint.all}
+      selected={look.viewpoint}
+      on.select={game.look_from(value)}
+    >
+      view label(viewpoint) { {viewpoint.title} }
+    </tabs.Tabs>
+    <tabs.Panel id="viewpoints" class="stack">
+      <p class="swaps">
+        "A wall of {game.strengths.sum()}."
+        if look.viewpoint != :opened { " {phrases.swaps_made(game.shown)}" }
+      </p>
+      <Packs tense={if look.viewpoint == :played { :did } else { :would }}/>
+      if look.viewpoint == :played { <p class="lesson">{phrases.lesson(look.played)}</p> }
+    </tabs.Panel>
+  </section>
+}
