@@ -4,7 +4,7 @@ import ./game
 import ./keys
 import ./looking { Banner, LookingBack }
 import ./masthead { Masthead }
-import ./panel { Tally, Turn }
+import ./panel { PracticeTurn, Tally, Turn }
 import ./places { Places }
 import ./scene { Scene }
 import ./sky { Sky }
@@ -27,7 +27,13 @@ view Page() {
     <div class="field"><Scene/><Places/></div>
     <div class="side">
       <Strip/>
-      if game.look is some(look) { <LookingBack look={look}/> } else { <Turn/> }
+      if game.look?.practice is some(practice) {
+        <PracticeTurn practice={practice}/>
+      } else if game.look is some(look) {
+        <LookingBack look={look}/>
+      } else {
+        <Turn/>
+      }
     </div>
     <dialog.ConfirmDialog/>
     <toasts.ToastList/>

@@ -29,9 +29,15 @@ pub var look: Look? = none
 pub live shown = if @look is some(look) { look.wave() } else { @tonight.wave }
 pub live wave_number = @look?.number else @tonight.wave_number()
 pub live calves = @look?.calves else @tonight.calves()
-pub live has_charged = @look is none and @tonight.has_charged
+pub live has_charged = if @look is some(look) {
+  look.practice?.has_charged else false
+} else {
+  @tonight.has_charged
+}
+
 pub live is_dawn = @look is none and @tonight.stage() == :dawn
-pub live is_locked = @look is not none or @has_charged
+pub live is_viewing = @look is some(look) and look.practice is none
+pub live is_locked = @is_viewing or @has_charged
 
 pub live standing = @shown.herd()
 pub live strengths = wall_of(@standing)
@@ -50,13 +56,19 @@ pub live drop_place = if @carried is some(carry) { geometry.place_near(carry.to)
 
 pub fn letter_at(place: Place) -> Text { "{Char(@standing.oxen[place].letter)}" }
 
-pub fn is_marked(place: Place) -> Bool { @look is not none and @shown.has_moved(place) }
+pub fn is_marked(place: Place) -> Bool { @is_viewing and @shown.has_moved(place) }
 
 pub fn best_in(season: Season) -> Int? { @scores.value.best_in(season) }
 
 pub fn play(move: Move) {
   put_back()
-  if @look is none { play_tonight(move) }
+  if @look is none { play_tonight(move) } else { practise(move) }
+}
+
+fn practise(move: Move) {
+  before = copy @look
+  if edit @look is some(look) { look.play(move) }
+  if @look != before { sound_for(move) }
 }
 
 fn play_tonight(move: Move) {
@@ -65,7 +77,11 @@ fn play_tonight(move: Move) {
   played = copy @tonight
   if played == before { return }
   if played.is_over() { @scores.change(it => it.add(played)) }
-  if move == :charge { sound.charge(played.wave.holds()) } else { sound.chime(@readings.size) }
+  sound_for(move)
+}
+
+fn sound_for(move: Move) {
+  if move == :charge { sound.charge(@shown.holds()) } else { sound.chime(@readings.size) }
 }
 
 pub fn next_wave() { @saved.change(it => it.next_wave()) }
@@ -81,7 +97,12 @@ pub fn look_at(number: Int) {
 }
 
 pub fn look_from(viewpoint: Viewpoint) {
-  if edit @look is some(look) { look.viewpoint = viewpoint }
+  put_back()
+  if edit @look is some(look) { look.see(viewpoint) }
+}
+
+pub fn try_again() {
+  if edit @look is some(look) { look.try_again() }
 }
 
 pub fn back_to_night() {

@@ -1,6 +1,6 @@
-// What the journal says of a night's waves, and how one of them is looked back at.
+// What the journal says of a night's waves, and how one of them is looked back at or practised.
 import fields
-import ./night { Night }
+import ./night { Move, Night }
 import ./wave { Wave, is_best, is_same_attack, wall_of, would_hold }
 
 // `best_wall` is none if the wave wasn't recorded.
@@ -43,13 +43,18 @@ pub table Viewpoint | title: Str {
   best              | "Best ring"
 }
 
+pub data Practice { wave: Wave, has_charged: Bool = false }
+
 // A wave that's been chosen from the journal. It's a copy, so nothing here can reach the night.
 pub type Look {
   pub readonly number: Int,
   pub readonly calves: Int,
   pub readonly played: Wave,
-  pub viewpoint: Viewpoint = :played,
+  pub readonly viewpoint: Viewpoint = :played,
+  pub readonly practice: Practice? = none,
 }
+  // Practice has the wave's own opening ring and wolves.
+  claim if @practice is some(practice) { is_same_attack(practice.wave, @played) }
 
 // Returns none if the wave hasn't charged, or wasn't recorded.
 pub fn Look.of(night: Night, number: Int) -> Look? {
@@ -63,7 +68,8 @@ pub fn Look.of(night: Night, number: Int) -> Look? {
 // The wave to draw.
 pub fn Look.wave(self) -> Wave {
   claim is_same_attack(result, @played)
-  claim match @viewpoint {
+  claim if @practice is some(practice) { result == practice.wave }
+  claim @practice is not none or match @viewpoint {
     :opened => result.swaps.is_empty()
     :played => result == @played
     :best => would_hold(result.herd(), @played.packs)
@@ -71,9 +77,50 @@ pub fn Look.wave(self) -> Wave {
       and (result == @played or @played.ranking() != :unbeaten)
   }
 
+  if @practice is some(practice) { return practice.wave }
   match @viewpoint {
     :opened => @played.as_opened()
     :played => @played
     :best => @played.at_best()
+  }
+}
+
+pub fn Look.see(edit self, viewpoint: Viewpoint) {
+  claim @played == old @played and @viewpoint == viewpoint and @practice is none
+
+  @viewpoint = viewpoint
+  @practice = none
+}
+
+pub fn Look.try_again(edit self) {
+  claim @played == old @played and @can_move() and @wave().swaps.is_empty()
+
+  @practice = Practice { wave: @played.as_opened() }
+}
+
+pub fn Look.can_move(self) -> Bool { @practice is some(practice) and not practice.has_charged }
+
+pub fn Look.play(edit self, move: Move) {
+  claim @played == old @played and @number == old @number
+
+  // Nothing moves in the three views or after the charge, and there are no hints.
+  claim if not old @can_move() or move == :hint { self == old self }
+  claim @can_move() == (old @can_move() and move != :charge)
+  claim if old @can_move() {
+    spec before = old @wave().swaps
+    @wave().swaps == match move {
+      :swap(it) => if before.size < 2 and it.first != it.second { before + [it] } else { before }
+      :undo => before[..max(0, before.size - 1)]
+      :hint | :charge => before
+    }
+  }
+
+  if edit @practice is some(practice) and not practice.has_charged {
+    match move {
+      :swap(swap) => practice.wave.swap(swap)
+      :undo => practice.wave.undo()
+      :hint => {}
+      :charge => practice.has_charged = true
+    }
   }
 }

@@ -2,7 +2,7 @@
 import widgets/tabs
 import ./game
 import ./journal { Look, Viewpoint }
-import ./panel { Packs }
+import ./panel { Packs, TryAgain }
 import ./phrases
 
 fn leave() {
@@ -13,7 +13,13 @@ fn leave() {
 // The button lies where the tally does, so a double click can't go on to make a move in the night.
 pub view Banner(look: Look) {
   <section class="banner card">
-    <h2 id="banner" tabindex="-1">"Looking back at wave {look.number}"</h2>
+    <h2 id="banner" tabindex="-1">
+      if look.practice is none {
+        "Looking back at wave {look.number}"
+      } else {
+        "Practice on wave {look.number}"
+      }
+    </h2>
     <button class="small" on.click={leave()}>"Back to the night"</button>
   </section>
 }
@@ -37,5 +43,6 @@ pub view LookingBack(look: Look) {
       <Packs tense={if look.viewpoint == :played { :did } else { :would }}/>
       if look.viewpoint == :played { <p class="lesson">{phrases.lesson(look.played)}</p> }
     </tabs.Panel>
+    <TryAgain/>
   </section>
 }

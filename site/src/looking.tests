@@ -1,5 +1,7 @@
 import test_tabs { BrowserTab, css, open_tab }
-import ./playing { drawn_joins, drawn_ring, look_at, lose, read_journal, stand_with, swap, tally }
+import ./playing {
+  drawn_joins, drawn_ring, look_at, lose, make, read_journal, stand_with, swap, tally,
+}
 
 with test_tabs
 
@@ -103,4 +105,86 @@ test "another tab's move leaves the look alone, and a new night in either tab en
   starter.type("Night number", "26")
   starter.click("Begin")
   expect drawn_ring(tab) == "HEAGEDITEPAS" and tally(tab) == ["1 of 5", "3", "14", "0"]
+}
+
+test "practice leaves the night's swap, hint and score as they were" {
+  tab = open_tab("/")
+  stand_with(tab, "HEAGEDITEAPS")
+  tab.click("Next wave")
+  tab.click("Hint (4)")
+  swap(tab, 0, 1)
+  (saved, hint) = (tab.stored(:local, "night"), tab.texts(css(".hint")))
+  look_at(tab, 1)
+  tab.press("ctrl+z")
+  tab.click("Try again")
+  expect tab.is_visible("Practice on wave 1") and tab.texts(css(".stamp")) == ["PRACTICE"]
+  expect picture(tab) == "HEAGEDITEPAS NOTMLR 7 []" and tab.is_disabled("Undo")
+  expect tab.texts(css(".turn button")) == ["Undo", "Stand firm", "Stop practising"]
+  expect tab.count(css(".hint")) == 0
+  swap(tab, 2, 3)
+  swap(tab, 9, 10)
+  tab.press("ctrl+z")
+  tab.click("Stand firm")
+  expect drawn_ring(tab) == "HEGAEDITEPAS" and tab.count(css("dialog, .calf.lost")) == 0
+  expect tab.is_visible("The wolves broke through") and tab.texts(css(".packs em")) == ["Broke"]
+  expect tab.is_visible("That would score 9 points: 0 for wolves and 9 for the wall.")
+  expect tab.is_visible("GAP, GAPE and GAPES would have held.")
+  expect tab.texts(css(".turn button")) == ["Try again", "Stop practising"]
+
+  if each(true, false) { tab.click("Back to the night") } else { tab.reload() }
+  expect drawn_ring(tab) == "EHAGEDINOAPS" and tab.is_visible("1 swap left")
+  expect hint.size == 1 and tab.texts(css(".hint")) == hint and tab.is_visible("Show me (3)")
+  expect tally(tab)[3] == "22" and tab.stored(:local, "night") == saved
+}
+
+test "a wave that broke can be held in practice, again and again, and still counts as broken" {
+  tab = open_tab("/")
+  lose(tab)
+  look_at(tab, 2)
+  for _ in 0..2 {
+    tab.double_click("Try again")
+    expect picture(tab) == "HEAGEDITEPAS NOTMLR 1 1 []" and tab.texts(css(".packs b")) == ["E–A"]
+    make(tab, "HEATEDIGAPES")
+    swap(tab, 0, 1)
+    expect drawn_ring(tab) == "HEATEDIGAPES"
+    expect tab.is_visible("Both swaps are used. Undo one to try another.")
+    tab.double_click("Stand firm")
+    tab.press("ctrl+z")
+    expect tab.is_visible("The ring held!") and drawn_ring(tab) == "HEATEDIGAPES"
+    expect tab.is_visible("That would score 50 points: 20 for wolves and 30 for the wall.")
+    expect tab.is_visible("No safe ring had a stronger wall. Well found!")
+  }
+
+  expect read_journal(tab)[1] == "Wave 2 / broke / 14 / 14, best 30"
+  tab.click("Stop practising")
+  expect drawn_ring(tab) == "HEAGEDITEPAS" and tab.is_visible("Looking back at wave 2")
+  tab.click("Back to the night")
+  expect tab.is_visible("42 points") and tab.is_visible("Your best is 42")
+}
+
+test "the keyboard alone can look back, practise and return" {
+  tab = open_tab("/")
+  stand_with(tab, "HEAGEDITEAPS")
+  tab.press_in("Journal", "enter")
+  tab.press_in("Wave 1", "enter")
+  for key in ["tab", "tab", "right"] { tab.press(key) }
+  expect drawn_ring(tab) == "HEATEDIGAPES"
+  tab.press_in("Try again", "enter")
+  for key in ["p", "enter", "right", "enter"] { tab.press(key) }
+  tab.press_in("Stand firm", "enter")
+  expect tab.is_visible("The ring held!") and tab.is_focused("Try again")
+  tab.press_in("Back to the night", "enter")
+  expect tab.is_focused("Journal") and tab.is_visible("Next wave")
+}
+
+test "the keys for Undo don't reach the night from the journal" {
+  tab = open_tab("/")
+  stand_with(tab, "HEAGEDITEAPS")
+  tab.click("Next wave")
+  swap(tab, 0, 1)
+  tab.click("Journal")
+  tab.click(css("dialog h2"))
+  tab.press("ctrl+z")
+  tab.press("escape")
+  expect drawn_ring(tab) == "EHAGEDINOAPS"
 }

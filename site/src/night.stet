@@ -72,7 +72,7 @@ proof fn wall_outnumbers(held: [Pack], strengths: [Int]) {
   }
 }
 
-fn report_on(wave: Wave) -> Report {
+pub fn report_on(wave: Wave) -> Report {
   claim result.broken == joins_broken(wave) and result.held + result.broken == wave.packs.size
   claim result.wolves_turned == wolves_turned(wave) and result.wall == wall_of(wave.herd()).sum()
   claim result.is_possible()

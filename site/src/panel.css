@@ -11,7 +11,7 @@ p { margin: 0; }
 .lesson { color: var(--pale); }
 .row .primary { flex: 1; }
 button { min-height: 2.6rem; }
-#go-on { width: 100%; }
+.turn > button, #try-again { width: 100%; }
 
 .packs { display: grid; gap: 0.35rem; margin: 0; padding: 0; }
 

@@ -3,6 +3,7 @@ import icons { Icon }
 import widgets/dialog
 import ./ending { Ending }
 import ./game
+import ./journal { Practice }
 import ./phrases { Tense }
 import ./wall { words_across }
 import ./wave { Pack, max_swaps }
@@ -94,9 +95,7 @@ view Planning() {
     </p>
   }
   <div class="row">
-    <button disabled={game.tonight.wave.swaps_left() == max_swaps} on.click={game.play(:undo)}>
-      <Icon name={icons.undo_2}/>"Undo"
-    </button>
+    <Undo/>
     <button
       disabled={not game.tonight.can_hint()}
       on.click={if event.click_count < 2 { game.play(:hint) }}
@@ -109,18 +108,70 @@ view Planning() {
   </div>
 }
 
+view Undo() {
+  <button disabled={game.shown.swaps_left() == max_swaps} on.click={game.play(:undo)}>
+    <Icon name={icons.undo_2}/>"Undo"
+  </button>
+}
+
 fn go_on() {
   game.next_wave()
   Window.focus("place-0")
 }
 
 view Lesson() {
-  <p class="lesson">{phrases.lesson(game.tonight.wave)}</p>
+  <p class="lesson">{phrases.lesson(game.shown)}</p>
 }
 
 view Aftermath() {
   <Lesson/>
   <button id="go-on" class="primary" on.click={if event.click_count < 2 { go_on() }}>
     "Next wave"
+  </button>
+}
+
+// Nothing is at stake in practice, so Stand firm asks no question.
+fn charge_in_practice() {
+  game.play(:charge)
+  Window.focus("try-again")
+}
+
+pub view PracticeTurn(practice: Practice) {
+  <section class="turn card stack">
+    <div role="status">
+      <h2>{phrases.wave_headline(practice.wave, practice.has_charged)}</h2>
+      <p>{phrases.practice_advice(practice, game.picked)}</p>
+    </div>
+    <Packs tense={if practice.has_charged { :did } else { :will }}/>
+    if practice.has_charged {
+      <Lesson/>
+      <TryAgain/>
+    } else {
+      <div class="row">
+        <Undo/>
+        <button class="primary" on.click={if event.click_count < 2 { charge_in_practice() }}>
+          "Stand firm"
+        </button>
+      </div>
+    }
+    <button on.click={if event.click_count < 2 { stop_practising() }}>
+      "Stop practising"
+    </button>
+  </section>
+}
+
+fn stop_practising() {
+  game.look_from(:played)
+  Window.focus("banner")
+}
+
+fn try_again() {
+  game.try_again()
+  Window.focus("place-0")
+}
+
+pub view TryAgain() {
+  <button id="try-again" class="primary" on.click={if event.click_count < 2 { try_again() }}>
+    "Try again"
   </button>
 }

@@ -1,6 +1,7 @@
 // The sentences that tell the player how the night is going.
 import ./herd { Herd, Place }
-import ./night { Night, points_per_calf, points_per_wolf }
+import ./journal { Practice }
+import ./night { Night, Report, points_per_calf, points_per_wolf, report_on }
 import ./wall { Join, next_place }
 import ./wave { Wave, after_swaps, readings_of, wall_of }
 
@@ -27,12 +28,15 @@ pub table verdict(is_held: Bool, tense: Tense) -> Str {
 
 pub fn headline(night: Night) -> Text {
   match night.stage() {
-    :planning => "{night.wave.swaps_left().with_noun("swap", "swaps")} left"
-    :charged if night.wave.holds() => "The ring held!"
-    :charged => "The wolves broke through"
+    :planning | :charged => wave_headline(night.wave, night.has_charged)
     :dawn => "Dawn, and the wolves are gone"
     :scattered => "The calves have scattered"
   }
+}
+
+pub fn wave_headline(wave: Wave, has_charged: Bool) -> Text {
+  if not has_charged { return "{wave.swaps_left().with_noun("swap", "swaps")} left" }
+  if wave.holds() { "The ring held!" } else { "The wolves broke through" }
 }
 
 pub fn advice(night: Night, picked: Place?) -> Text {
@@ -42,6 +46,16 @@ pub fn advice(night: Night, picked: Place?) -> Text {
     :dawn => "You kept {night.calves()} of {night.season.calves} calves safe, for {night.calves() * points_per_calf} more points."
     :scattered => "The last one bolted in wave {night.wave_number()}. {lesson(night.wave)}"
   }
+}
+
+pub fn practice_advice(practice: Practice, picked: Place?) -> Text {
+  if not practice.has_charged { return next_step(practice.wave, picked) }
+  report = report_on(practice.wave)
+  "That would score {report.points()} points: {points_earned(report)}."
+}
+
+fn points_earned(report: Report) -> Text {
+  "{Int(report.wolves_turned) * points_per_wolf} for wolves and {report.wall} for the wall"
 }
 
 fn next_step(wave: Wave, picked: Place?) -> Text {
@@ -63,7 +77,7 @@ fn next_step(wave: Wave, picked: Place?) -> Text {
 
 fn outcome(night: Night) -> Text {
   report = night.reports.last() else return ""
-  var text = "You scored {Int(report.wolves_turned) * points_per_wolf} for wolves and {report.wall} for the wall."
+  var text = "You scored {points_earned(report)}."
   if report.broken > 0 {
     text.add(" {Int(report.broken).with_noun("calf", "calves")} bolted into the dark.")
   }

@@ -18,7 +18,7 @@ pub view Scene() {
     class.dawn={game.is_dawn}
   >
     <Snow/>
-    if game.look is not none { <text class="stamp" y="-118">"LOOKING BACK"</text> }
+    if game.look is not none { <text class="stamp" y="-118">if game.is_viewing { "LOOKING BACK" } else { "PRACTICE" }</text> }
     for pack in game.packs { <Trail pack={pack}/> }
     <Ribbons readings={game.readings}/>
     <Calves/>
