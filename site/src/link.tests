@@ -1,0 +1,108 @@
+import json
+import random
+
+// Plays each wave's answer, apart from the waves with these numbers, in which nothing is swapped.
+fn play_on(take night: Night, idle: [Int] = [], waves: Int = 12) -> Night {
+  for _ in 0..waves {
+    night.next_wave()
+    if not idle.has(night.wave_number()) {
+      for swap in copy night.wave.answer { night.play(:swap(swap)) }
+    }
+
+    night.play(:charge)
+  }
+
+  night
+}
+
+// These have been sent to friends, so they have to go on opening.
+const won = "autumn-26-dhikzdhdjzagbkzbebkzgijk-ebfc535c"
+const lost = "autumn-26-zz-17b5799f"
+
+test "a link has the swaps of each wave, from which its score is worked out" {
+  expect write(play_on(Night(:autumn, 26))) == won
+  expect write(play_on(Night(:autumn, 26), idle: [1, 2, 3])) == lost
+  expect read(won)?.played?.score() == 377 and read(lost)?.played?.score() == 42
+  expect read("polar-99999-play") == Invitation { season: :polar, number: 99_999, played: none }
+}
+
+test "the longest link is short, and gives back the whole night" {
+  night = play_on(Night(:polar, 99_999))
+  expect write(night).size <= 82 and read(write(night))?.played == night
+}
+
+test "a night of good and bad swaps comes back from its link just as it was" {
+  var rng = random.new(each(0..6))
+  var night = Night(each(Season.all), 1 + rng.below(99_999))
+  while not night.is_over() {
+    night.next_wave()
+    for answer in copy night.wave.answer {
+      slip = Swap { first: rng.below(12), second: rng.below(12) }
+      night.play(:swap(if rng.below(4) == 0 { slip } else { answer }))
+    }
+
+    night.play(:charge)
+  }
+
+  expect read(write(night))?.played == night
+}
+
+test "hints leave no trace in a link" {
+  var night = Night(:autumn, 26)
+  night.play(:hint)
+  night.play(:hint)
+  expect write(play_on(night)) == won
+}
+
+test "a link that's cut short anywhere can't be read" {
+  set_time_limit(2m)
+  text = each(won, lost, "autumn-26-play")
+  for size in 0..text.size { expect read(text[..size]) is none }
+}
+
+test "a link with any one character changed can't be read" {
+  set_time_limit(2m)
+  for at in 0..lost.size {
+    for other in ["a", "z", "1", "-", "é", "ab"] {
+      text = "{lost[..at]}{other}{lost[at + 1..]}"
+      expect text == lost or read(text) is none
+    }
+  }
+}
+
+expect read(each("autumn-0-play", "autumn-100000-play", "autumn--play", "spring-26-play")) is none
+expect read(each("autumn-26-play-", "autumn-+26-play", "autumn-99999999999999999999-play")) is none
+
+test "no text makes the reader panic" (text: Text) { expect read("autumn-26-{text}-0") is none }
+
+test "a night that stops with calves left can't be read, though its checksum is right" {
+  unfinished = play_on(Night(:autumn, 26), waves: 2)
+  text = with_result(unfinished) else panic("a wave is missing")
+  expect read(text) is none and write(unfinished) == "autumn-26-play"
+}
+
+fn can_replay(rounds: [Str]) -> Bool {
+  swaps = rounds.map(letters => read_swaps(letters) else panic("those aren't swaps"))
+  replay(:autumn, 26, swaps) is not none
+}
+
+test "swaps can't be replayed if they break a rule, or go on after the night has ended" {
+  expect can_replay(["", "", ""]) and can_replay(["abab", "", "ab"])
+  expect not can_replay(["ababab", "", ""]) and not can_replay(["", "", "aa"])
+  expect not can_replay([]) and not can_replay(["", ""]) and not can_replay(["", "", "", ""])
+  expect read_swaps("am") is none and read_swaps("abc") is none
+}
+
+const before_journal: [u8] = embed "saves/before_journal.json"
+const night_26: [u8] = embed "saves/night_26.json"
+
+test "an older save's link has a result only if its number gives the same night" {
+  expect write(play_on(json.decode<Night>(night_26))) == won
+  expect write(play_on(json.decode<Night>(before_journal))) == "autumn-26-play"
+
+  // Every wave of these is recorded, but the first has another wolf or ring than its number deals.
+  moved_wolf = night_26.replace(`"join":7`, `"join":1`)
+  expect write(play_on(json.decode<Night>(moved_wolf), idle: [1, 2, 3])) == "autumn-26-play"
+  renumbered = night_26.replace(`"number":26`, `"number":27`)
+  expect write(play_on(json.decode<Night>(renumbered))) == "autumn-27-play"
+}
