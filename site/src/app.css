@@ -9,6 +9,8 @@ main {
   isolation: isolate;
 }
 
+main.invited { grid-template: "header" auto "side" 1fr / minmax(0, 26rem); }
+
 header { grid-area: header; }
 .standing { grid-area: standing; }
 

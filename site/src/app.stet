@@ -1,6 +1,7 @@
 import widgets/dialog
 import widgets/toasts
 import ./game
+import ./invitation { Card }
 import ./keys
 import ./looking { Banner, LookingBack }
 import ./masthead { Masthead }
@@ -14,28 +15,38 @@ import ./strip { Strip }
 live dawn = if game.is_dawn {
   1.0
 } else {
-  0.2 * F64(game.wave_number - 1) / F64(game.tonight.season.waves)
+  0.2 * F64(game.wave_number - 1) / F64(game.journal_night.season.waves)
 }
 
 view Page() {
-  <main class="dark" on.keydown={keys.press(event)}>
+  <main class="dark" class.invited={game.is_card_showing} on.keydown={keys.press(event)}>
     <Sky dawn={@dawn}/>
     <header><Masthead/></header>
-    <div class="standing">
-      if game.look is some(look) { <Banner look={look}/> } else { <Tally/> }
-    </div>
-    <div class="field"><Scene/><Places/></div>
-    <div class="side">
-      <Strip/>
-      if game.look?.practice is some(practice) {
-        <PracticeTurn practice={practice}/>
-      } else if game.look is some(look) {
-        <LookingBack look={look}/>
-      } else {
-        <Turn/>
-      }
-    </div>
+
+    // The player's own night may be the one in the link, so its ring would give the link's away.
+    if game.is_card_showing and game.invitation is some(invitation) {
+      <Card invitation={invitation}/>
+    } else {
+      <Board/>
+    }
     <dialog.ConfirmDialog/>
     <toasts.ToastList/>
   </main>
+}
+
+view Board() {
+  <div class="standing">
+    if game.look is some(look) { <Banner look={look}/> } else { <Tally/> }
+  </div>
+  <div class="field"><Scene/><Places/></div>
+  <div class="side">
+    <Strip/>
+    if game.look?.practice is some(practice) {
+      <PracticeTurn practice={practice}/>
+    } else if game.look is some(look) {
+      <LookingBack look={look}/>
+    } else {
+      <Turn/>
+    }
+  </div>
 }

@@ -1,4 +1,6 @@
 // The end of a night, whether it was won or lost.
+import browser
+import router
 import widgets/toasts
 import ./game
 import ./masthead
@@ -9,7 +11,8 @@ fn replay() { game.start(game.tonight.season, game.tonight.number) }
 action copy_result() {
   skip if running
 
-  if await Clipboard.write(phrases.to_share(game.tonight)) {
+  path = router.url.cut('#').0.cut('?').0
+  if await Clipboard.write(phrases.to_share(game.tonight, "{window.origin}{path}")) {
     toasts.show("Copied. Send it to a friend!", kind: :success)
   } else {
     toasts.show("This browser wouldn't copy it.", kind: :error)

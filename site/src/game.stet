@@ -1,10 +1,12 @@
 // The night that's being played, the wave that's being looked back at, and what the views read from
 // it.
+import router
 import storage
 import widgets/toasts
 import ./geometry { Point }
 import ./herd { Place, Swap }
 import ./journal { Look, Viewpoint }
+import ./link
 import ./night { Move, Night, NightNumber, Season }
 import ./records { Records }
 import ./sound
@@ -23,12 +25,22 @@ pub live are_scores_unreadable = @scores.is_unreadable
 
 pub live tonight = @saved.value
 
+// A friend's link stays in the address until the player plays it or returns to their own night.
+pub live invitation = link.read(router.fragment())
+pub live is_link_unreadable = @invitation is none and not router.fragment().is_empty()
+pub live is_card_showing = @invitation is not none and @look is none
+pub live is_friends = @invitation?.played is not none
+
+// The night whose journal is read.
+pub live journal_night = @invitation?.played else @tonight
+
 // While there's one of these, the page shows it in place of tonight's wave.
 pub var look: Look? = none
 
 pub live shown = if @look is some(look) { look.wave() } else { @tonight.wave }
 pub live wave_number = @look?.number else @tonight.wave_number()
 pub live calves = @look?.calves else @tonight.calves()
+
 pub live has_charged = if @look is some(look) {
   look.practice?.has_charged else false
 } else {
@@ -62,7 +74,7 @@ pub fn best_in(season: Season) -> Int? { @scores.value.best_in(season) }
 
 pub fn play(move: Move) {
   put_back()
-  if @look is none { play_tonight(move) } else { practise(move) }
+  if @look is not none { practise(move) } else if @invitation is none { play_tonight(move) }
 }
 
 fn practise(move: Move) {
@@ -72,6 +84,7 @@ fn practise(move: Move) {
 }
 
 fn play_tonight(move: Move) {
+  forget_link()
   before = copy @tonight
   @saved.change(it => it.play(move))
   played = copy @tonight
@@ -84,7 +97,10 @@ fn sound_for(move: Move) {
   if move == :charge { sound.charge(@shown.holds()) } else { sound.chime(@readings.size) }
 }
 
-pub fn next_wave() { @saved.change(it => it.next_wave()) }
+pub fn next_wave() {
+  forget_link()
+  @saved.change(it => it.next_wave())
+}
 
 pub fn start(season: Season, number: NightNumber) {
   back_to_night()
@@ -93,7 +109,7 @@ pub fn start(season: Season, number: NightNumber) {
 
 pub fn look_at(number: Int) {
   put_back()
-  @look = Look.of(@tonight, number)
+  @look = Look.of(@journal_night, number)
 }
 
 pub fn look_from(viewpoint: Viewpoint) {
@@ -105,15 +121,36 @@ pub fn try_again() {
   if edit @look is some(look) { look.try_again() }
 }
 
-pub fn back_to_night() {
+pub fn stop_looking() {
   put_back()
   @look = none
+}
+
+pub fn back_to_night() {
+  stop_looking()
+  forget_link()
+}
+
+fn forget_link() {
+  if router.fragment().is_empty() { return }
+
+  // A path that begins with two slashes is refused, and then only the # is left behind.
+  router.replace(Href.on_this_site(router.url.cut('#').0) else "#")
+}
+
+// A link that's pasted over this page's address doesn't reload it.
+task follow_link {
+  restart on @invitation, @is_link_unreadable
+
+  stop_looking()
 }
 
 // Another tab has moved. If it began a new night, the wave that's showing has left the journal.
 fn catch_up() {
   put_back()
-  if @look is some(look) and @tonight.charged_wave(look.number) != look.played { @look = none }
+  if @look is some(look) and @journal_night.charged_wave(look.number) != look.played {
+    @look = none
+  }
 }
 
 // Whether an ox can be moved now. If the swaps have run out, this tells the player.

@@ -6,13 +6,14 @@ import ./journal { Entry }
 
 // The table's code is large, so it's fetched once the page has opened.
 pub lazy view JournalSheet(on.close) {
+  live title = if game.is_friends { "A friend's journal" } else { "Your journal" }
   live columns = [
     data_table.column("number", "Wave", sortable: false),
     data_table.column("has_held", "Ring", sortable: false),
     data_table.column("points", "Points", sortable: false),
     data_table.column("wall", "Wall", sortable: false),
   ]
-  live waves = data_table.table(journal.entries(game.tonight), it => "{it.number}", @columns)
+  live waves = data_table.table(journal.entries(game.journal_night), it => "{it.number}", @columns)
 
   fn choose(number: Int) {
     game.look_at(number)
@@ -20,9 +21,9 @@ pub lazy view JournalSheet(on.close) {
     Window.focus("banner")
   }
 
-  <dialog.Dialog aria-label="Your journal" on.close={on.close()}>
+  <dialog.Dialog aria-label={@title} on.close={on.close()}>
     <div class="stack">
-      <h2>"Your journal"</h2>
+      <h2>{@title}</h2>
       if @waves.records.is_empty() {
         <p>"No wave has charged yet, so there's nothing to look back at."</p>
       } else {

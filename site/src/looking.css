@@ -18,3 +18,4 @@ p { margin: 0; }
 /* The strip's height changes with its words, so it goes below, and the tabs keep still. */
 .views { order: -1; }
 .views :global([role="tab"]) { flex: 1; background: none; }
+.views > button { width: 100%; min-height: 2.6rem; }

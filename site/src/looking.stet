@@ -5,21 +5,18 @@ import ./journal { Look, Viewpoint }
 import ./panel { Packs, TryAgain }
 import ./phrases
 
-fn leave() {
+pub fn leave() {
   game.back_to_night()
   Window.focus("journal")
 }
 
 // The button lies where the tally does, so a double click can't go on to make a move in the night.
 pub view Banner(look: Look) {
+  doing = if look.practice is none { "Looking back at" } else { "Practice on" }
+  whose = if game.is_friends { "a friend's " } else { "" }
+
   <section class="banner card">
-    <h2 id="banner" tabindex="-1">
-      if look.practice is none {
-        "Looking back at wave {look.number}"
-      } else {
-        "Practice on wave {look.number}"
-      }
-    </h2>
+    <h2 id="banner" tabindex="-1">"{doing} {whose}wave {look.number}"</h2>
     <button class="small" on.click={leave()}>"Back to the night"</button>
   </section>
 }
@@ -44,5 +41,8 @@ pub view LookingBack(look: Look) {
       if look.viewpoint == :played { <p class="lesson">{phrases.lesson(look.played)}</p> }
     </tabs.Panel>
     <TryAgain/>
+    if game.is_friends {
+      <button on.click={game.stop_looking()}>"Back to the card"</button>
+    }
   </section>
 }

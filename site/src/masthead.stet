@@ -13,15 +13,26 @@ var showing: Sheet? = none
 
 pub fn open(sheet: Sheet) { @showing = sheet }
 
+// A dialog mustn't hide the card of a link that has just been opened.
+task make_way {
+  restart on game.invitation
+
+  @showing = none
+}
+
 pub view Masthead() {
   <h1>"The Musk Ox Ring"</h1>
-  <p>"{game.tonight.season.title} · night {game.tonight.number}"</p>
+  if not game.is_card_showing {
+    <p>"{game.journal_night.season.title} · night {game.journal_night.number}"</p>
+  }
   <div class="tools">
     <button class="small" on.click={open(:help)}><Icon name={icons.book_open}/>"Rules"</button>
     <button class="small" on.click={open(:words)}><Icon name={icons.search}/>"Words"</button>
-    <button id="journal" class="small" on.click={open(:journal)}>
-      <Icon name={icons.notebook_text}/>"Journal"
-    </button>
+    if not game.is_card_showing {
+      <button id="journal" class="small" on.click={open(:journal)}>
+        <Icon name={icons.notebook_text}/>"Journal"
+      </button>
+    }
     <button class="small" on.click={open(:new_night)}>
       <Icon name={icons.moon_star}/>"New night"
     </button>
@@ -34,6 +45,9 @@ pub view Masthead() {
       <Icon name={if sound.is_on { icons.volume_2 } else { icons.volume_x }}/>
     </button>
   </div>
+  if game.is_link_unreadable {
+    <p class="warning" role="alert">"That link couldn't be read."</p>
+  }
   if game.is_night_unreadable {
     <p class="warning" role="alert">"Your saved night couldn't be read, so this is a new one."</p>
   }

@@ -44,13 +44,17 @@ pub view NewNight(on.close) {
         />
         <small>"A friend who enters the same number starts with the same ring."</small>
       </label>
-      if game.tonight.is_under_way() {
-        <p class="warning">"This gives up the night that you're playing."</p>
-      }
+      <GivingUp/>
       <footer>
         <button type="button" on.click={on.close()}>"Cancel"</button>
         <button class="primary">"Begin"</button>
       </footer>
     </form>
   </dialog.Dialog>
+}
+
+pub view GivingUp() {
+  if game.tonight.is_under_way() {
+    <p class="warning">"This gives up the night that you're playing."</p>
+  }
 }

@@ -1,6 +1,6 @@
 import test_tabs { BrowserTab, css, open_tab }
 import ./night { Night }
-import ./playing { drawn_ring, hold_waves, lose, swap, tally }
+import ./playing { copy_result, drawn_ring, hold_waves, lose, swap, tally }
 
 with test_tabs
 
@@ -31,8 +31,7 @@ test "a bad number starts nothing, and a blank one starts some other night" {
 test "a finished night can be shared, and its score is remembered" {
   tab = open_tab("/")
   lose(tab)
-  tab.click("Copy result")
-  expect tab.copied() == "The Musk Ox Ring: First Frost, night 26\n🟥🟥🟥 42 points"
+  expect copy_result(tab).0 == "The Musk Ox Ring: First Frost, night 26\n🟥🟥🟥 42 points"
   tab.reload()
   tab.click("Another night")
   expect tab.texts(css(".seasons .badge")) == ["Best 42"]

@@ -80,9 +80,9 @@ action charge() {
   Window.focus("go-on")
 }
 
-// If another tab moves on, the question would be about a ring that's no longer there.
+// If another tab moves on, or a link is opened, the question would be about a ring that's gone.
 task withdraw_question {
-  restart on game.tonight
+  restart on game.tonight, game.invitation
 
   charge.stop()
 }

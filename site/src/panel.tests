@@ -2,7 +2,7 @@ import json
 import test_tabs { BrowserTab, css, open_tab }
 import ./herd { Swap }
 import ./night { Night, Stage }
-import ./playing { drawn_ring, hold_waves, lose, swap, tally }
+import ./playing { copy_result, drawn_ring, hold_waves, lose, swap, tally }
 import ./search
 
 with test_tabs
@@ -116,8 +116,7 @@ test "holding every wave brings the dawn, and the score adds up" {
   points = tab.texts(css(".turn li b")).filter_map(text => text.to_int())
   expect points.size == 5 and tally(tab)[3] == "{points.sum() + 150}"
   expect tab.is_visible("377 points") and tab.is_visible("Your best is 377")
-  tab.click("Copy result")
-  expect tab.copied() == "The Musk Ox Ring: First Frost, night 26\n🟩🟩🟩🟩🟩 377 points"
+  expect copy_result(tab).0 == "The Musk Ox Ring: First Frost, night 26\n🟩🟩🟩🟩🟩 377 points"
 }
 
 test "if a join breaks in the last wave, dawn names the words that would have held" {

@@ -1,6 +1,7 @@
 // The sentences that tell the player how the night is going.
 import ./herd { Herd, Place }
 import ./journal { Practice }
+import ./link
 import ./night { Night, Report, points_per_calf, points_per_wolf, report_on }
 import ./wall { Join, next_place }
 import ./wave { Wave, after_swaps, readings_of, wall_of }
@@ -130,7 +131,11 @@ pub fn swaps_made(wave: Wave) -> Text {
   "{pairs.join(", and then ")}."
 }
 
-pub fn to_share(night: Night) -> Text {
-  squares = night.reports.map(report => if report.broken > 0 { "🟥" } else { "🟩" }).join("")
-  "The Musk Ox Ring: {night.season.title}, night {night.number}\n{squares} {night.score()} points"
+pub fn squares(night: Night) -> Text {
+  night.reports.map(report => if report.broken > 0 { "🟥" } else { "🟩" }).join("")
+}
+
+pub fn to_share(night: Night, page_address: Str) -> Text {
+  title = "The Musk Ox Ring: {night.season.title}, night {night.number}"
+  "{title}\n{squares(night)} {night.score()} points\n{page_address}#{link.write(night)}"
 }

@@ -85,3 +85,12 @@ pub fn look_at(tab: BrowserTab, wave_number: Int) {
   tab.click("Journal")
   tab.click("Wave {wave_number}")
 }
+
+// Copies the result, and returns its first two lines and then the link without the site's name.
+pub fn copy_result(tab: BrowserTab) -> (Text, Text) {
+  tab.click("Copy result")
+  copied = tab.copied() else panic("nothing was copied")
+  (result, some(link)) = copied.cut_last('\n') else panic("there's only one line")
+  expect link.starts_with("http") and link.bytes.count(it => it == '/') == 3
+  ("{result}", "/{link.cut_last('/').1 else ""}")
+}

@@ -18,7 +18,11 @@ pub view Scene() {
     class.dawn={game.is_dawn}
   >
     <Snow/>
-    if game.look is not none { <text class="stamp" y="-118">if game.is_viewing { "LOOKING BACK" } else { "PRACTICE" }</text> }
+    if game.look is not none {
+      <text class="stamp" y="-118">
+        if game.is_viewing { "LOOKING BACK" } else { "PRACTICE" }
+      </text>
+    }
     for pack in game.packs { <Trail pack={pack}/> }
     <Ribbons readings={game.readings}/>
     <Calves/>
@@ -53,7 +57,7 @@ view Snow() {
 view Calves() {
   safe = game.calves
 
-  for calf in 0..game.tonight.season.calves {
+  for calf in 0..game.journal_night.season.calves {
     at = geometry.calf_point(calf, safe)
     <g class="calf" class.lost={calf >= safe} style.translate="{at.x}px {at.y}px">
       <g style.animation-delay="{calf * 170}ms"><CalfFigure/></g>

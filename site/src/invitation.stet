@@ -1,0 +1,38 @@
+// The card that a friend's link opens.
+import ./game
+import ./link { Invitation }
+import ./looking
+import ./masthead
+import ./new_night { GivingUp }
+import ./night { Night }
+import ./phrases
+
+fn accept(invitation: Invitation) {
+  game.start(invitation.season, invitation.number)
+  Window.focus("place-0")
+}
+
+pub view Card(invitation: Invitation) {
+  <section class="invitation card stack">
+    <p class="muted">"A friend has sent you a night."</p>
+    <h2 tabindex="-1" autofocus>"{invitation.season.title} · night {invitation.number}"</h2>
+    if invitation.played is some(played) { <Result played={played}/> }
+    <GivingUp/>
+
+    // The card can appear under the pointer, so the second half of a double click is ignored.
+    <button class="primary" on.click={if event.click_count < 2 { accept(invitation) }}>
+      "Play this night"
+    </button>
+    if invitation.played is not none {
+      <button on.click={masthead.open(:journal)}>"See how it went"</button>
+    }
+    <button on.click={looking.leave()}>"Not now"</button>
+  </section>
+}
+
+view Result(played: Night) {
+  outcomes = played.reports.map(report => if report.broken > 0 { "broke" } else { "held" })
+
+  <p class="squares" role="img" aria-label={outcomes.join(", ")}>{phrases.squares(played)}</p>
+  <strong>"{played.score()} points"</strong>
+}
