@@ -53,6 +53,33 @@ test "the page fits a small phone" {
   }
 }
 
+test "on a phone the tally is on the first screen, with the ring" {
+  (width, height) = each((320, 568), (390, 664))
+  tab = open_tab("/")
+  tab.resize(width, height)
+  expect not tab.overflows_horizontally(css(".tally"))
+  for part in [".tally", ".field"] {
+    box = tab.bounding_box(css(part))
+    expect box.y >= 0.0 and box.y + box.height <= F64(height)
+  }
+}
+
+test "the card, the journal, a look and practice each fit a small phone" {
+  tab = open_tab("/#autumn-26-dhikzdhdjzagbkzbebkzgijk-ebfc535c")
+  tab.resize(320, 568)
+  for (part, next) in [
+    (".invitation", "See how it went"),
+    ("dialog table", "Wave 5"),
+    ("[role=tablist]", "Try again"),
+    (".turn", "Stand firm"),
+    (".banner", "Back to the night"),
+  ] {
+    box = tab.bounding_box(css(part))
+    expect box.x >= 0.0 and box.x + box.width <= 320.0 and not tab.overflows_horizontally(css(part))
+    tab.click(next)
+  }
+}
+
 test "random play never breaks the page or loses an ox" {
   set_time_limit(2m)
   tab = open_tab("/")

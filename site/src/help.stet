@@ -26,6 +26,10 @@ pub view Help(on.close) {
         <b>"You score "</b>
         "{points_per_wolf} for each wolf turned back, plus your wall, which is all the joins added up. Each calf is worth {points_per_calf} at dawn."
       </p>
+      <p>
+        <b>"The journal "</b>
+        "keeps each wave that has charged. Look back at it, see its best ring, or try it again for practice, and your night stays as it is. When the night ends, Copy result has a link that lets a friend play it or read your journal."
+      </p>
       <p class="muted">
         "Click two oxen, or drag one onto another. Or Tab to the ring, move by the arrows or by typing a letter, and press Enter."
       </p>

@@ -8,7 +8,7 @@ import ./journal { Entry }
 pub lazy view JournalSheet(on.close) {
   live title = if game.is_friends { "A friend's journal" } else { "Your journal" }
   live columns = [
-    data_table.column("number", "Wave", sortable: false),
+    data_table.column("wave", "Wave", has_data: false),
     data_table.column("has_held", "Ring", sortable: false),
     data_table.column("points", "Points", sortable: false),
     data_table.column("wall", "Wall", sortable: false),
@@ -23,7 +23,7 @@ pub lazy view JournalSheet(on.close) {
 
   <dialog.Dialog aria-label={@title} on.close={on.close()}>
     <div class="stack">
-      <h2>{@title}</h2>
+      <h2 tabindex="-1" autofocus>{@title}</h2>
       if @waves.records.is_empty() {
         <p>"No wave has charged yet, so there's nothing to look back at."</p>
       } else {
@@ -41,7 +41,7 @@ pub lazy view JournalSheet(on.close) {
 
 view Cell(entry: Entry, field: Str, on.choose) {
   match field {
-    "number" => <button class="small" disabled={entry.best_wall is none} on.click={on.choose()}>
+    "wave" => <button class="small" disabled={entry.best_wall is none} on.click={on.choose()}>
       "Wave {entry.number}"
     </button>
     "has_held" => <b class.held={entry.has_held}>

@@ -31,3 +31,12 @@ li b { flex: 0 0 3.4rem; padding: 0.4rem 0; border-radius: 0.45rem; background: 
 li div { display: grid; flex: 1; }
 li small { color: var(--pale); }
 li em { font-size: 0.8rem; font-style: normal; font-weight: 700; white-space: nowrap; }
+
+/* On a phone the tally is one line above the ring, so that the buttons aren't pushed far down. */
+@media (max-width: 56rem) {
+  .tally { column-gap: 0.3rem; padding: 0.2rem 0.7rem; }
+  .tally div { display: flex; flex-wrap: wrap; align-items: baseline; justify-content: center; column-gap: 0.3rem; }
+  dt { font-size: 0.62rem; letter-spacing: 0.04em; }
+  dd { font-size: 1rem; white-space: nowrap; }
+  .turn { padding-block: 0.6rem; }
+}

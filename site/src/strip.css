@@ -36,3 +36,8 @@ button[aria-pressed="true"] { background: var(--gold); translate: 0 -4px; }
 
 ul { display: flex; flex-wrap: wrap; gap: 0.3rem; margin: 0; padding: 0; list-style: none; }
 li { padding: 0.1rem 0.6rem; border-radius: 1rem; color: white; font-size: 0.78rem; font-weight: 700; letter-spacing: 0.06em; }
+
+@media (max-width: 56rem) {
+  section.card { padding-block: 0.5rem; }
+  h2 { position: absolute; clip-path: inset(50%); }
+}
