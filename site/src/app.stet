@@ -9,7 +9,11 @@ import ./panel { PracticeTurn, Tally, Turn }
 import ./places { Places }
 import ./scene { Scene }
 import ./sky { Sky }
+import ./sound
 import ./strip { Strip }
+
+// Nothing else saves, so the code that looks back, practises or opens a link can't.
+claim never uses Storage.set except [game.play_tonight, game.next_wave, game.start, sound.toggle]
 
 // The sky hints at morning as the waves pass, but the sun only rises on a herd that held out.
 live dawn = if game.is_dawn {

@@ -20,10 +20,21 @@ fn replay(season: Season, number: NightNumber, rounds: [List<Swap>]) -> Night? {
   }
 
   var night = Night(season, number)
-  for swaps in rounds {
+  for done, swaps in rounds {
+    invariant night.season == season and night.number == number
+    invariant night.reports.size == done and night.has_charged == (done > 0)
+    invariant every at in 0..done { night.charged_wave(at + 1)?.swaps == rounds[at] }
+
     if night.is_over() { return none }
     night.next_wave()
-    for swap in swaps { night.play(:swap(swap)) }
+    for swap in swaps {
+      invariant night.season == season and night.number == number
+      invariant night.reports.size == done and not night.has_charged
+      invariant every at in 0..done { night.charged_wave(at + 1)?.swaps == rounds[at] }
+
+      night.play(:swap(swap))
+    }
+
     if night.wave.swaps != swaps { return none }
     night.play(:charge)
   }
@@ -67,7 +78,9 @@ fn with_result(played: Night) -> Text? {
 }
 
 pub fn read(text: Str) -> Invitation? {
-  claim if result?.played is some(played) { played.is_over() }
+  claim if result is some(it) and it.played is some(played) {
+    played.is_over() and played.season == it.season and played.number == it.number
+  }
 
   parts = text.split('-').list()
   [name, digits, moves, ..] = parts else return none
