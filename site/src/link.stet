@@ -2,8 +2,8 @@
 // and a checksum, as in autumn-26-zz-17b5799f, or just an offer, as in autumn-26-play.
 import crc
 import ./herd { Place, Swap }
-import ./night { Night, NightNumber, Season }
-import ./wave { Wave }
+import ./night { Night, NightNumber, Report, Season }
+import ./wave { Memory, after_swaps }
 
 // `played` is the sender's finished night, if the link has it.
 pub data Invitation { season: Season, number: NightNumber, played: Night? }
@@ -62,19 +62,19 @@ fn read_swaps(letters: Str) -> List<Swap>? {
 
 // The checksum covers these. With another word list the same swaps could make another night, which
 // mustn't pass for the sender's.
-fn facts_of(wave: Wave) -> Text {
-  oxen = wave.herd().oxen.map(ox => ox.name).join(" ")
+fn facts_of(wave: Memory, report: Report) -> Text {
+  oxen = after_swaps(wave.opening, wave.swaps).oxen.map(ox => ox.name).join(" ")
   packs = wave.packs.map(pack => "{pack.wolves} at {pack.join}").join(" ")
-  "{oxen} {packs} {write_swaps(wave.swaps)} {night.report_on(wave).points()}"
+  "{oxen} {packs} {write_swaps(wave.swaps)} {report.points()}"
 }
 
 // Returns none if a wave wasn't recorded.
 fn with_result(played: Night) -> Text? {
-  var waves = List<Wave>()
-  for number in 1..=played.reports.size { waves.push(try played.charged_wave(number)) }
+  waves = played.memories()
+  if waves.size != played.reports.size { return none }
   moves = waves.map(wave => write_swaps(wave.swaps)).join("z")
-  checksum = crc.crc32(0, waves.map(wave => facts_of(wave)).join(" "))
-  "{played.season.name}-{played.number}-{moves}-{checksum.hex(8)}"
+  facts = List.filled_by(waves.size, at => facts_of(waves[at], played.reports[at]))
+  "{played.season.name}-{played.number}-{moves}-{crc.crc32(0, facts.join(" ")).hex(8)}"
 }
 
 pub fn read(text: Str) -> Invitation? {
@@ -95,18 +95,14 @@ pub fn read(text: Str) -> Invitation? {
   Invitation { season, number, played }
 }
 
-// Whether the nights have the same oxen, wolves, swaps and points in every wave.
+// Whether the nights have the same oxen, wolves, swaps and points in every wave. An older save may
+// have another answer for its hints, which doesn't matter here.
 fn is_same_journal(a: Night, b: Night) -> Bool {
-  a.season == b.season
-    and a.number == b.number
-    and a.reports == b.reports
-    and a.score() == b.score()
-    and every number in 1..=a.reports.size {
-      a.charged_wave(number) is some(one)
-        and b.charged_wave(number) is some(other)
-        and one.opening == other.opening
-        and one.packs == other.packs
-        and one.swaps == other.swaps
+  (ours, theirs) = (a.memories(), b.memories())
+  (a.season, a.number, a.reports, a.score()) == (b.season, b.number, b.reports, b.score())
+    and ours.size == theirs.size
+    and every at, it in ours {
+      (it.opening, it.packs, it.swaps) == (theirs[at].opening, theirs[at].packs, theirs[at].swaps)
     }
 }
 

@@ -100,6 +100,11 @@ test "an older save's link has a result only if its number gives the same night"
   expect write(play_on(json.decode<Night>(night_26))) == won
   expect write(play_on(json.decode<Night>(before_journal))) == "autumn-26-play"
 
+  // A saved answer that isn't today's is no bar, since the journal searches for the best ring.
+  stale =
+    night_26.replace(`{"first":3,"second":7},{"first":8,"second":10}`, `{"first":9,"second":10}`)
+  expect write(play_on(json.decode<Night>(stale), idle: [1, 2, 3])) == lost
+
   // Every wave of these is recorded, but the first has another wolf or ring than its number deals.
   moved_wolf = night_26.replace(`"join":7`, `"join":1`)
   expect write(play_on(json.decode<Night>(moved_wolf), idle: [1, 2, 3])) == "autumn-26-play"

@@ -114,6 +114,7 @@ test "a night agrees with the plain version, and can be saved after every move" 
   }
 
   for at, it in charged { expect played.charged_wave(at + 1) == it }
+  expect played.memories() == charged.map(it => it.memory())
 }
 
 // Shows this night on the page, and compares all that's drawn of its wave with a plain count.

@@ -221,6 +221,18 @@ pub fn Night.charged_wave(self, number: Int) -> Wave? {
   if report_on(wave) == @reports[number - 1] { wave } else { none }
 }
 
+// All that's remembered of the waves that have charged, in order. This measures no walls, so it's
+// far quicker than asking for each wave.
+pub fn Night.memories(self) -> List<Memory> {
+  claim every number in 1..=@reports.size {
+    if @charged_wave(number) is some(wave) {
+      result.get(result.size - 1 - (@reports.size - number)) == wave.memory()
+    }
+  }
+
+  if @has_charged { @earlier + [@wave.memory()] } else { @earlier }
+}
+
 // Everything that the player can do to a wave.
 pub type Move = swap(Swap) | undo | hint | charge
 
