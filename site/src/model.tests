@@ -4,8 +4,9 @@ import json
 import test_tabs { BrowserTab, css, open_tab }
 import ./helpers { spell }
 import ./herd { Swap }
+import ./link
 import ./night { Move, Night, Season }
-import ./playing { drawn_joins, drawn_ring, tally }
+import ./playing { drawn_joins, drawn_ring, look_at, read_journal, tally }
 import ./wave
 import ./words
 
@@ -180,5 +181,51 @@ test "the page agrees with the plain version at every swap of a long night" with
     plain.charge(played.wave.packs)
     played.play(:charge)
     played.next_wave()
+  }
+}
+
+test "a long night's journal agrees with the plain version, here and through its link"
+    with test_tabs {
+  set_time_limit(2m)
+  var played = Night(:polar, 3)
+  var plain = Plain(played), rows = List<Text>(), charged = List<(Text, List<wave.Pack>)>()
+  while not played.is_over() {
+    played.next_wave()
+    (number, before) = (played.wave_number(), copy plain)
+    best = Plain { ..plain, swaps: played.wave.answer }
+
+    // Two waves get only half of their answer.
+    for it in copy played.wave.answer[..if number is 4 | 8 { 1 } else { 2 }] {
+      played.play(:swap(it))
+      plain.swap(it)
+    }
+
+    walls = [plain.ring(), best.ring()].map(ring => words_by_join(ring).sum(it => it.size))
+    charged.push((plain.ring(), played.wave.packs))
+    plain.charge(played.wave.packs)
+    played.play(:charge)
+    outcome = if plain.calves < before.calves { "broke" } else { "held" }
+    rows.push(
+      "Wave {number} / {outcome} / {plain.score - before.score} / {walls[0]}, best {walls[1]}"
+    )
+  }
+
+  expect rows.size == 12 and rows.any(row => row.contains("broke"))
+  tab = open_tab("/")
+  if each(true, false) {
+    tab.store(:local, "night", json.encode(played))
+  } else {
+    tab.visit("/#{link.write(played)}")
+    tab.click("See how it went")
+    tab.click("Wave 1")
+  }
+
+  expect read_journal(tab) == rows
+  for at, (ring, packs) in charged {
+    look_at(tab, at + 1)
+    expect drawn_ring(tab) == ring and tab.count(css(".wolf")) == packs.sum(pack => pack.wolves)
+    for pack in packs {
+      expect tab.count(css(".wolf[data-join='{pack.join}']")) == pack.wolves
+    }
   }
 }
