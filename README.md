@@ -47,20 +47,33 @@ A night:
 - A night counts as under way exactly if it isn't over, and a wave has charged, a swap stands or a hint has been spent. That New night then shows its warning is only tested.
 - Recording a night keeps the higher of its score and the season's best, and leaves the other seasons alone.
 
+The journal:
+
+- It has one row for each wave that has charged, in order, with the outcome, points and wall of that charge. A wave that hasn't charged can't be opened.
+- A wave is remembered just as it stood at the charge, and no later move or wave changes it. A ring is never given beside points that it wouldn't score.
+- The three views have the wave's own oxen and wolves. The first has no swaps, and the second has the player's. The third is a strongest safe ring within two swaps, and is the player's own if that was unbeaten.
+- Practice starts from the wave's opening ring and wolves, with two fresh swaps. A hint does nothing there, nothing moves after its charge or in the three views, and none of it changes the wave as it was played.
+- Replaying a link's swaps gives a night only if each wave allowed them, and they end just where the night does. Reading them from the link's text, and that a good link is accepted, are only tested.
+
 ### Where the proofs stop
 
 - They're about the rules' functions, and about calls that return. None says what a view draws, or which move a control makes.
 - The wolves' plan is proved to be fair, unless no two swaps could lay a word across any weakest join. The game couldn't go on from such a ring. A test of all 5,657 sets of letters that can stand in the ring shows that there's none, and it has to pass again when the word list changes.
-- A save that was edited by hand can have any earlier reports that look possible, and so a score that wasn't earned.
+- A save that was edited by hand can have any earlier reports that look possible, and so a score that wasn't earned. Its link then has no score. A link doesn't say whether hints were used.
 
 ### Checked as it's built or run
 
 - The build refuses a word list that has a repeat, isn't in order, or has a word that isn't 3 to 12 capitals or could cross one join twice. The proofs rely on that.
 - Each wave is checked against the first rule for a wave above, whenever it's made or loaded.
 - A saved night is refused, and a new one starts, unless its parts agree. Its herd is whole, its reports fit its season, no wave began after the last calf went, the report of a wave that has just charged matches that ring, and it has no more hints than the season allows.
+- The build refuses any code that saves, other than a move in the night, the next wave, a new night and the sound switch.
+- Each link is read back as it's written, and gets a result only if that gives the sender's oxen, wolves, swaps and points. One that's opened has to match its checksum of them.
 
 ### Only tested
 
+- That no move goes to your night while you look back, practise or have a link open, and so that your night, hints and best scores stay as they were.
+- That a link is at most 82 characters after its #, can't be read once it's cut short, and leaves the address when you play it or return to your night.
+- Which oxen are marked, how their swaps are named, and that the best ring has the lesson's words.
 - How many wolves each wave brings within those limits, and that a night's number always deals the same waves.
 - Which of the oxen that step out takes which place.
 - Saving and reloading, including saves from earlier versions, the warning for one that can't be read, that the best scores outlast it, and that only a finished night sets a record.
@@ -68,7 +81,7 @@ A night:
 - That a newcomer's first night opens with words that overlap and a word that wraps.
 - The sentences, the words that a hint names, the word finder, and all the drawing and controls. The tests run the sound's code, but can't hear it.
 
-site/src/model.tests has a plain version of the game. It's compared with generated nights, and with what the page shows at every swap of a long one.
+site/src/model.tests has a plain version of the game. It's compared with generated nights, and with what the page shows at every swap of a long one, in its journal and through its link.
 
 ## Where the brief is silent
 
@@ -85,6 +98,6 @@ site/src/model.tests has a plain version of the game. It's compared with generat
 
 ## The code
 
-In site/src, the rules are in herd, wall, wave and night. trie, search and wolves decide how many wolves come, and game has the page's state. proofs/ has the longer lemmas, and saves/ has old saves for the tests. Most of the other files are views.
+In site/src, the rules are in herd, wall, wave, night, journal and link. trie, search and wolves decide how many wolves come, and game has the page's state. proofs/ has the longer lemmas, and saves/ has old saves for the tests. Most of the other files are views.
 
-It uses Stet's look, icons, dialog, toasts and shortcuts, and the dragging from extra/sortable. It leaves out Sortable itself, which shifts rows along a list where this game trades two places on a circle. It has no table, so it doesn't use extra/data_table.
+It uses Stet's look, icons, dialog, tabs, toasts and shortcuts, extra/data_table for the journal, and the dragging from extra/sortable. It leaves out Sortable itself, which shifts rows along a list where this game trades two places on a circle. A link's card isn't a dialog, since there's no ring behind it.
