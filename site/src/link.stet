@@ -21,14 +21,12 @@ fn replay(season: Season, number: NightNumber, rounds: [List<Swap>]) -> Night? {
 
   var night = Night(season, number)
   for done, swaps in rounds {
-    invariant night.season == season and night.number == number
     invariant night.reports.size == done and night.has_charged == (done > 0)
     invariant every at in 0..done { night.charged_wave(at + 1)?.swaps == rounds[at] }
 
     if night.is_over() { return none }
     night.next_wave()
     for swap in swaps {
-      invariant night.season == season and night.number == number
       invariant night.reports.size == done and not night.has_charged
       invariant every at in 0..done { night.charged_wave(at + 1)?.swaps == rounds[at] }
 
