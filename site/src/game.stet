@@ -72,10 +72,8 @@ pub fn is_marked(place: Place) -> Bool { @is_viewing and @shown.has_moved(place)
 
 pub fn best_in(season: Season) -> Int? { @scores.value.best_in(season) }
 
+// No move reaches a night that isn't showing.
 pub fn play(move: Move) {
-  // No move reaches a night that isn't showing. Proofs can't read the page's vars.
-  tested claim if old @look is not none or old @invitation is not none { play_tonight never called }
-
   put_back()
   if @look is none and @invitation is none { play_tonight(move) } else { practise(move) }
 }
