@@ -44,6 +44,30 @@ fn Plain.swap(edit self, it: Swap) {
   if @swaps.size < 2 and it.first != it.second { @swaps.push(it) }
 }
 
+// The swap's two oxen go back to the places that they had just before it, and the rest stay. That's
+// refused if it would lose an ox, or if the other swap wouldn't then give the ring that stands.
+fn Plain.take_back(edit self, at: Int) {
+  it = @swaps.get(at) else return
+
+  // Some letters are worn twice, so here each ox has a number.
+  numbered = Plain { ..self, herd: List.filled_by(18, ox => u8(ox)) }
+  before = Plain { ..numbered, swaps: @swaps[..at] }.standing()
+  var oxen = numbered.standing(), others = copy @swaps
+  for place in [it.first, it.second] { oxen[place] = before[place] }
+  others.remove(at)
+  if oxen.sorted() != numbered.herd { return }
+  if oxen == (Plain { ..numbered, swaps: others }).standing() { @swaps = others }
+}
+
+fn Plain.play(edit self, move: Move) {
+  match move {
+    :swap(it) => @swap(it)
+    :undo => _ = @swaps.pop()
+    :take_back(at) => @take_back(at)
+    :hint | :charge => panic("the plain version has to be told more")
+  }
+}
+
 fn Plain.charge(edit self, packs: [wave.Pack]) {
   strengths = words_by_join(@ring()).map(across => across.size)
   @score += strengths.sum()
@@ -69,7 +93,7 @@ fn Plain.charge(edit self, packs: [wave.Pack]) {
 }
 
 // Random swaps seldom hold, so a player may also make the first swap of the answer, or all of it.
-type Step = swap(Swap) | undo | half_answer | answer
+type Step = swap(Swap) | undo | take_back_first | take_back_second | half_answer | answer
 type Turn = List<Step> where it.size <= 3
 
 fn moves_for(step: Step, answer: [Swap]) -> List<Move> {
@@ -77,6 +101,8 @@ fn moves_for(step: Step, answer: [Swap]) -> List<Move> {
   match step {
     :swap(it) => [:swap(it)]
     :undo => [:undo]
+    :take_back_first => [:take_back(0)]
+    :take_back_second => [:take_back(1)]
     :half_answer => afresh + answer[..min(1, answer.size)].map(it => Move.swap(it))
     :answer => afresh + answer.map(it => Move.swap(it))
   }
@@ -95,7 +121,8 @@ test "a night agrees with the plain version, and can be saved after every move" 
     steps: List<Step> = turns.get(wave_number - 1) else [:answer]
     for move in steps.flat_map(step => moves_for(step, played.wave.answer)) {
       played.play(move)
-      if move is :swap(it) { plain.swap(it) } else { _ = plain.swaps.pop() }
+      plain.play(move)
+      expect played.wave.swaps == plain.swaps
       expect spell(played.wave.herd()).replace(" ", "").bytes == plain.standing()
     }
 
@@ -116,6 +143,25 @@ test "a night agrees with the plain version, and can be saved after every move" 
 
   for at, it in charged { expect played.charged_wave(at + 1) == it }
   expect played.memories() == charged.map(it => it.memory())
+}
+
+test "Take back agrees with the plain version, whatever follows the first swap" {
+  // The second of these trades two oxen that both wear E.
+  earlier = each(Swap { first: 7, second: 3 }, Swap { first: 1, second: 4 })
+  var opened = Night(:autumn, 26)
+  opened.play(:swap(earlier))
+  for pair in 0..144 {
+    later = Swap { first: pair / 12, second: pair % 12 }
+    for at in 0..2 {
+      var played = copy opened, plain = Plain { ..Plain(opened), swaps: [earlier] }
+      for move in [Move.swap(later), Move.take_back(at)] {
+        played.play(move)
+        plain.play(move)
+      }
+
+      expect played.wave.swaps == plain.swaps
+    }
+  }
 }
 
 // Shows this night on the page, and compares all that's drawn of its wave with a plain count.

@@ -233,8 +233,8 @@ pub fn Night.memories(self) -> List<Memory> {
   if @has_charged { @earlier + [@wave.memory()] } else { @earlier }
 }
 
-// Everything that the player can do to a wave.
-pub type Move = swap(Swap) | undo | hint | charge
+// Everything that the player can do to a wave. `at` counts the swaps that stand, from 0.
+pub type Move = swap(Swap) | undo | take_back(at: Int) | hint | charge
 
 pub fn Night.play(edit self, move: Move) {
   // The wolves never switch, whatever the player does.
@@ -295,6 +295,7 @@ pub fn Night.play(edit self, move: Move) {
   match move {
     :swap(swap) => @wave.swap(swap)
     :undo => @wave.undo()
+    :take_back(at) => @wave.take_back(at)
     :hint => @take_hint()
     :charge => {
       @reports.push(report_on(@wave))

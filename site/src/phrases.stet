@@ -124,8 +124,8 @@ pub fn lesson(wave: Wave) -> Text {
 pub fn swaps_made(wave: Wave) -> Text {
   if wave.swaps.is_empty() { return "No swaps." }
   pairs = List.filled_by(wave.swaps.size, at => {
-    (oxen, swap) = (after_swaps(wave.opening, wave.swaps[..at]).oxen, wave.swaps[at])
-    "{oxen[swap.first].title} swapped with {oxen[swap.second].title}"
+    (first, second) = wave.oxen_of(at)
+    "{first.title} swapped with {second.title}"
   })
 
   "{pairs.join(", and then ")}."

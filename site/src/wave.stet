@@ -1,7 +1,7 @@
 // One wave: the wolves gather, the player swaps oxen, and the wolves charge.
 import json { Json }
 import ./herd {
-  Herd, Place, Swap, herd_size, is_worn_once, no_ox_stands_twice, rearranged, resting_size,
+  Herd, Ox, Place, Swap, herd_size, is_worn_once, no_ox_stands_twice, rearranged, resting_size,
   ring_size, traded,
 }
 import ./search
@@ -213,6 +213,26 @@ pub fn Wave.undo(edit self) {
   claim if old @swaps.last() is some(last) { traded(@herd().oxen, last) == old @herd().oxen }
 
   _ = @swaps.pop()
+}
+
+// The two oxen of the swap at this position, as they stood when it was made.
+pub fn Wave.oxen_of(self, at: Int) -> (Ox, Ox) {
+  require 0 <= at < @swaps.size
+
+  (oxen, swap) = (after_swaps(@opening, @swaps[..at]).oxen, @swaps[at])
+  (oxen[swap.first], oxen[swap.second])
+}
+
+// Whether the two oxen of this swap still stand where it put them. Once a later swap has moved one
+// of them, they can't both go back and leave that swap standing.
+pub fn Wave.can_take_back(self, at: Int) -> Bool {
+  if at < 0 or at >= @swaps.size { return false }
+  (oxen, swap) = (@herd().oxen, @swaps[at])
+  @oxen_of(at) == (oxen[swap.second], oxen[swap.first])
+}
+
+pub fn Wave.take_back(edit self, at: Int) {
+  if @can_take_back(at) { @swaps.remove(at) }
 }
 
 pub fn Wave.play_answer(edit self) {
