@@ -5,6 +5,7 @@ import ./ending { Ending }
 import ./game
 import ./journal { Practice }
 import ./phrases { Tense }
+import ./swap_list { SwapList }
 import ./wall { words_across }
 import ./wave { Pack, max_swaps }
 
@@ -94,8 +95,7 @@ view Planning() {
       "From the ring as this wave found it, try for {phrases.answer_words(game.tonight.wave)}."
     </p>
   }
-  <div class="row">
-    <Undo/>
+  <Moves>
     <button
       disabled={not game.tonight.can_hint()}
       on.click={if event.click_count < 2 { game.play(:hint) }}
@@ -105,7 +105,13 @@ view Planning() {
     <button class="primary" on.click={if event.click_count < 2 { charge() }}>
       "Stand firm"
     </button>
-  </div>
+  </Moves>
+}
+
+// The list comes after the buttons, so that it never pushes Stand firm down.
+view Moves(children: view()) {
+  <div class="row"><Undo/>children()</div>
+  <SwapList/>
 }
 
 view Undo() {
@@ -147,12 +153,11 @@ pub view PracticeTurn(practice: Practice) {
       <Lesson/>
       <TryAgain/>
     } else {
-      <div class="row">
-        <Undo/>
+      <Moves>
         <button class="primary" on.click={if event.click_count < 2 { charge_in_practice() }}>
           "Stand firm"
         </button>
-      </div>
+      </Moves>
     }
     <button on.click={if event.click_count < 2 { stop_practising() }}>
       "Stop practising"

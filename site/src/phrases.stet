@@ -120,6 +120,11 @@ pub fn lesson(wave: Wave) -> Text {
   }
 }
 
+pub fn swap_name(wave: Wave, at: Int) -> Text {
+  (first, second) = wave.oxen_of(at)
+  "{first.title} ({Char(first.letter)}) and {second.title} ({Char(second.letter)})"
+}
+
 // Names the oxen of each swap as they stood when it was made.
 pub fn swaps_made(wave: Wave) -> Text {
   if wave.swaps.is_empty() { return "No swaps." }

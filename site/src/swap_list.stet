@@ -1,0 +1,33 @@
+// The swaps that stand in the wave that's being planned or practised.
+import ./game
+import ./phrases
+
+pub view SwapList() {
+  if not game.shown.swaps.is_empty() {
+    <ol class="made" aria-label="Swaps that stand">
+      for at, swap in game.shown.swaps key (at, swap) { <SwapRow at={at}/> }
+    </ol>
+  }
+}
+
+// The next row moves up under the pointer, so the second half of a double click is ignored.
+view SwapRow(at: Int) {
+  oxen = phrases.swap_name(game.shown, at)
+  is_blocked = not game.shown.can_take_back(at)
+
+  <li>
+    <div>
+      <span>{oxen}</span>
+      if is_blocked {
+        <small>"The second swap moved one of them again. Take that back first."</small>
+      }
+    </div>
+    <button
+      aria-label="Take back swap {at + 1}, {oxen}"
+      disabled={is_blocked}
+      on.click={if event.click_count < 2 { game.play(:take_back(at)) }}
+    >
+      "Take back"
+    </button>
+  </li>
+}
