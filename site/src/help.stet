@@ -20,6 +20,10 @@ pub view Help(on.close) {
         "and stay there. You get two swaps, and there's always a way to hold. A join needs one word for each wolf, or it breaks and a calf bolts."
       </p>
       <p>
+        <b>"Take back "</b>
+        "either swap before they charge, and the other still stands. If both moved the same ox, take back the second one first."
+      </p>
+      <p>
         <b>"Oxen that hold must rest. "</b>"Those who have rested longest step out in their places."
       </p>
       <p>

@@ -3,7 +3,7 @@
 dt { color: var(--pale); font-size: 0.7rem; letter-spacing: 0.1em; text-transform: uppercase; }
 dd { margin: 0; font-size: 1.25rem; font-weight: 700; }
 
-.turn { --gap: 0.7rem; }
+.turn, #moves { --gap: 0.7rem; }
 h2 { margin: 0 0 0.2rem; color: var(--gold); font-size: 1.45rem; }
 p { margin: 0; }
 .hint { padding-inline-start: 0.7rem; border-inline-start: 3px solid var(--gold); }

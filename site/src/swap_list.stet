@@ -10,6 +10,11 @@ pub view SwapList() {
   }
 }
 
+fn take_back(at: Int) {
+  game.play(:take_back(at))
+  Window.focus(if game.shown.swaps.is_empty() { "moves" } else { "take-back-0" })
+}
+
 // The next row moves up under the pointer, so the second half of a double click is ignored.
 view SwapRow(at: Int) {
   oxen = phrases.swap_name(game.shown, at)
@@ -23,9 +28,10 @@ view SwapRow(at: Int) {
       }
     </div>
     <button
+      id="take-back-{at}"
       aria-label="Take back swap {at + 1}, {oxen}"
       disabled={is_blocked}
-      on.click={if event.click_count < 2 { game.play(:take_back(at)) }}
+      on.click={if event.click_count < 2 { take_back(at) }}
     >
       "Take back"
     </button>

@@ -175,3 +175,65 @@ test "two tabs share one list" {
   tab.click(button_in(1))
   expect drawn_ring(other) == "EHAGEDITEPAS" and listed(other) == [hilda_and_einar]
 }
+
+fn open_to_plan(is_practice: Bool) -> BrowserTab {
+  tab = open_tab("/")
+  if is_practice {
+    stand_with(tab, "HEAGEDITEAPS")
+    look_at(tab, 1)
+    tab.click("Try again")
+  }
+
+  tab
+}
+
+test "the keyboard takes back each swap, by a button that names it, and keeps its place" {
+  set_time_limit(2m)
+  tab = open_to_plan(each(false, true))
+  (row, other) = each((1, ebba_and_astrid), (2, gudrun_and_tuuli))
+  make_both_swaps(tab)
+  expect [1, 2].map(it => tab.name_of(button_in(it)))
+    == ["Take back swap 1, {gudrun_and_tuuli}", "Take back swap 2, {ebba_and_astrid}"]
+  tab.focus("Stand firm")
+  for _ in 0..row { tab.press("tab") }
+  tab.press("enter")
+  expect tab.is_focused("Take back swap 1, {other}")
+  tab.press("space")
+  expect drawn_ring(tab) == "HEAGEDITEPAS" and tab.is_focused(css("#moves"))
+}
+
+test "the focus stays with the moves when the keys for Undo remove its button" {
+  tab = open_tab("/")
+  make_both_swaps(tab)
+  for row in [2, 1] {
+    tab.focus(button_in(row))
+    tab.press("ctrl+z")
+    expect listed(tab).size == row - 1 and tab.is_focused(css("#moves"))
+  }
+}
+
+test "on a phone the list fits, and lies wholly below Stand firm" {
+  set_time_limit(2m)
+  tab = open_to_plan(each(false, true))
+  swap(tab, 3, 9)
+  swap(tab, 9, 10)
+  for width in [320, 390] {
+    tab.resize(width, 664)
+    (list, button) = (tab.bounding_box(css(".made")), tab.bounding_box("Stand firm"))
+    expect list.y >= button.y + button.height
+    expect list.x >= 0.0 and list.x + list.width <= F64(width)
+    expect not tab.overflows_horizontally(css(".made"))
+  }
+}
+
+// The page is scrolled to its end, so Stand firm comes down to where the last row was.
+test "on a phone a double click on the last Take back doesn't stand firm" {
+  tab = open_tab("/")
+  tab.resize(390, 664)
+  swap(tab, 9, 10)
+  tab.scroll_by(css("html"), 0, 1000)
+  row = tab.bounding_box(button_in(1))
+  tab.double_click(button_in(1))
+  expect tab.bounding_box("Stand firm").overlaps(row)
+  expect tab.is_visible("2 swaps left") and tab.count(css("dialog")) == 0
+}
