@@ -111,7 +111,11 @@ pub fn Look.play(edit self, move: Move) {
     @wave().swaps == match move {
       :swap(it) => if before.size < 2 and it.first != it.second { before + [it] } else { before }
       :undo => before[..max(0, before.size - 1)]
-      :take_back(at) => if old @wave().can_take_back(at) { before[..at] + before[at + 1..] } else { before }
+      :take_back(at) => if old @wave().can_take_back(at) {
+        before[..at] + before[at + 1..]
+      } else {
+        before
+      }
       :hint | :charge => before
     }
   }

@@ -2,7 +2,9 @@
 import json { Json }
 import random
 import ./herd { Herd, Swap, ring_size, traded }
-import ./wave { Memory, Pack, Wave, is_same_attack, max_pack_size, max_packs, strength, wall_of }
+import ./wave {
+  Memory, Pack, Wave, is_same_attack, is_taken_back, max_pack_size, max_packs, strength, wall_of,
+}
 import ./wolves
 
 pub const points_per_wolf = 10
@@ -262,6 +264,19 @@ pub fn Night.play(edit self, move: Move) {
 
   claim if not old @has_charged and move == :undo {
     @wave.swaps == (old @wave.swaps)[..max(0, old @wave.swaps.size - 1)]
+  }
+
+  claim if not old @has_charged and move is :take_back(at) {
+    if old @wave.can_take_back(at) {
+      is_taken_back(old @wave, @wave, at)
+    } else {
+      @wave == old @wave
+    }
+  }
+
+  // Taking back a swap never costs or gains anything.
+  claim if move is :take_back(_) {
+    @score() == old @score() and @calves() == old @calves() and @hints_left == old @hints_left
   }
 
   // A charge meets the ring as the player left it. Each join that breaks costs one calf.

@@ -108,8 +108,8 @@ view Planning() {
   </Moves>
 }
 
-// The list comes after the buttons, so that it never pushes Stand firm down. If a swap's button goes
-// while it has the focus, as it does with the keys for Undo, this group gets it.
+// The list comes after the buttons, so that it never pushes Stand firm down. If a swap's button
+// goes while it has the focus, as it does with the keys for Undo, this group gets it.
 view Moves(children: view()) {
   <div id="moves" class="stack" role="group" aria-label="Your moves" tabindex="-1">
     <div class="row"><Undo/>children()</div>

@@ -218,20 +218,51 @@ pub fn Wave.undo(edit self) {
 // The two oxen of the swap at this position, as they stood when it was made.
 pub fn Wave.oxen_of(self, at: Int) -> (Ox, Ox) {
   require 0 <= at < @swaps.size
+  spec after = after_swaps(@opening, @swaps[..at + 1]).oxen
+  claim result == (after[@swaps[at].second], after[@swaps[at].first])
 
   (oxen, swap) = (after_swaps(@opening, @swaps[..at]).oxen, @swaps[at])
   (oxen[swap.first], oxen[swap.second])
 }
 
-// Whether the two oxen of this swap still stand where it put them. Once a later swap has moved one
-// of them, they can't both go back and leave that swap standing.
+spec fn share_an_ox(a: (Ox, Ox), b: (Ox, Ox)) -> Bool {
+  a.0 == b.0 or a.0 == b.1 or a.1 == b.0 or a.1 == b.1
+}
+
+// Once a later swap has moved one of this swap's oxen, they can't both go back and leave that swap
+// standing.
 pub fn Wave.can_take_back(self, at: Int) -> Bool {
-  if at < 0 or at >= @swaps.size { return false }
-  (oxen, swap) = (@herd().oxen, @swaps[at])
-  @oxen_of(at) == (oxen[swap.second], oxen[swap.first])
+  claim result
+    == (0 <= at < @swaps.size
+      and every later in at + 1..@swaps.size { not share_an_ox(@oxen_of(at), @oxen_of(later)) })
+
+  swap = @swaps.get(at) else return false
+  proof if @swaps.size == 2 { shared_ox_is_shared_place(self) }
+  places = [swap.first, swap.second]
+  @swaps[at + 1..].all(later => not places.has(later.first) and not places.has(later.second))
+}
+
+// Whether the swap at this position has been taken back, and nothing else has been disturbed.
+pub spec fn is_taken_back(before: Wave, after: Wave, at: Int) -> Bool {
+  swap = before.swaps.get(at) else return false
+  (first, second) = before.oxen_of(at)
+  after.swaps == before.swaps[..at] + before.swaps[at + 1..]
+    and after.herd().oxen[swap.first] == first
+    and after.herd().oxen[swap.second] == second
+    and every place, ox in before.herd().oxen {
+      ox == first or ox == second or after.herd().oxen[place] == ox
+    }
 }
 
 pub fn Wave.take_back(edit self, at: Int) {
+  claim is_same_attack(self, old self)
+  claim if old @can_take_back(at) { is_taken_back(old self, self, at) } else { self == old self }
+
+  // The player is never left with a swap that they didn't make.
+  claim every kept in 0..@swaps.size {
+    any made in 0..old @swaps.size { @oxen_of(kept) == old @oxen_of(made) }
+  }
+
   if @can_take_back(at) { @swaps.remove(at) }
 }
 
