@@ -39,7 +39,8 @@ A wave:
 
 - It has one to three packs, of one to four wolves. They're at the weakest joins of the ring as it stood before the player moved, and some two swaps, or fewer, would hold them all.
 - The wolves never switch, whatever the player does.
-- There are at most two swaps. Each trades the two oxen that it names and moves no other, and undo takes back just the last. Nothing can be swapped or undone after the charge.
+- There are at most two swaps. Each trades the two oxen that it names and moves no other, and undo takes back just the last. Nothing can be swapped, undone or taken back after the charge.
+- Taking back a swap returns its two oxen to the places that they had just before it, and moves no other. The other swap still stands, between the same two oxen. It's refused exactly when a later swap has one of its oxen, and then nothing changes.
 - The oxen on both sides of a join that holds are inside for the next wave. Those at the front of the line take their places, and the rest of the ring and the line keep their order.
 - The "best safe ring" is the strongest of all that hold within two swaps, in a loaded night too. The player's ring is ranked as unbeaten exactly when it holds and none of those is stronger.
 
@@ -49,15 +50,16 @@ A night:
 - A charge scores 10 for each wolf turned back, plus the wall, and 50 for each calf if it brings the dawn. Nothing else changes the score.
 - The night ends when the last calf goes or the season's last wave has charged, and never before or after.
 - While there are hints left, a wave's first moves nothing, and its second leaves a ring that holds. Each costs one hint, and showing the second again is free.
+- Taking back a swap never changes the score, the calves or the hints.
 - A night counts as under way exactly if it isn't over, and a wave has charged, a swap stands or a hint has been spent. That New night then shows its warning is only tested.
 - Recording a night keeps the higher of its score and the season's best, and leaves the other seasons alone.
 
 The journal:
 
 - It has one row for each wave that has charged, in order, with the outcome, points and wall of that charge. A wave that hasn't charged can't be opened.
-- A wave is remembered just as it stood at the charge, and no later move or wave changes it. A ring is never given beside points that it wouldn't score.
+- A wave is remembered just as it stood at the charge, with only the swaps that stood then, and no later move or wave changes it. A ring is never given beside points that it wouldn't score.
 - The three views have the wave's own oxen and wolves. The first has no swaps, and the second has the player's. The third is a strongest safe ring within two swaps, and is the player's own if that was unbeaten.
-- Practice starts from the wave's opening ring and wolves, with two fresh swaps. A hint does nothing there, nothing moves after its charge or in the three views, and none of it changes the wave as it was played.
+- Practice starts from the wave's opening ring and wolves, with two fresh swaps, which can be taken back as in the night. A hint does nothing there, nothing moves after its charge or in the three views, and none of it changes the wave as it was played.
 - Replaying a link's swaps gives a night only if each wave allowed them, and they end just where the night does. Reading them from the link's text, and that a good link is accepted, are only tested.
 
 ### Where the proofs stop
@@ -79,6 +81,7 @@ The journal:
 - That no move goes to your night while you look back, practise or have a link open, and so that your night, hints and best scores stay as they were.
 - That a link is at most 82 characters after its #, can't be read once it's cut short, and leaves the address when you play it or return to your night.
 - Which oxen are marked, how their swaps are named, and that the best ring has the lesson's words.
+- The list of swaps that stand: its names, which swap each button takes back, where the focus goes, and that it lies below Stand firm.
 - How many wolves each wave brings within those limits, and that a night's number always deals the same waves.
 - Which of the oxen that step out takes which place.
 - Saving and reloading, including saves from earlier versions, the warning for one that can't be read, that the best scores outlast it, and that only a finished night sets a record.
@@ -86,7 +89,7 @@ The journal:
 - That a newcomer's first night opens with words that overlap and a word that wraps.
 - The sentences, the words that a hint names, the word finder, and all the drawing and controls. The tests run the sound's code, but can't hear it.
 
-site/src/model.tests has a plain version of the game. It's compared with generated nights, and with what the page shows at every swap of a long one, in its journal and through its link.
+site/src/model.tests has a plain version of the game. It's compared with generated nights, with Take back after every possible second swap, and with what the page shows at every swap of a long one, in its journal and through its link.
 
 ## Where the brief is silent
 
@@ -105,4 +108,4 @@ site/src/model.tests has a plain version of the game. It's compared with generat
 
 In site/src, the rules are in herd, wall, wave, night, journal and link. trie, search and wolves decide how many wolves come, and game has the page's state. proofs/ has the longer lemmas, and saves/ has old saves for the tests. Most of the other files are views.
 
-It uses Stet's look, icons, dialog, tabs, toasts and shortcuts, extra/data_table for the journal, and the dragging from extra/sortable. It leaves out Sortable itself, which shifts rows along a list where this game trades two places on a circle. A link's card isn't a dialog, since there's no ring behind it.
+It uses Stet's look, icons, dialog, tabs, toasts and shortcuts, extra/data_table for the journal, and the dragging from extra/sortable. It leaves out Sortable itself, which shifts rows along a list where this game trades two places on a circle. It also leaves out extra/undo, which only goes back in order, and the swaps that stand are a plain list of at most two, not a table. A link's card isn't a dialog, since there's no ring behind it.
