@@ -29,51 +29,53 @@ It's written in Stet, whose pages are experimental. It has only been tried in Ch
 
 ### Proved
 
+The proofs are about the game's rules. That each control makes the right move, that the page draws the result, and that a reload brings it back are only tested.
+
 The ring and its words:
 
 - No ox is ever duplicated or lost.
 - A join's strength is exactly the number of listed words that span it, including those that wrap around the ring.
-- The words that the page is given to show are just those that read clockwise, and as many of them cross each join as its strength. Each gets one ribbon, and ribbons that share a join get different lanes.
+- The words to show are exactly the listed ones that read clockwise, and they add up to each join's strength. Each gets one ribbon, and ribbons that cross the same join get different lanes.
 
 A wave:
 
-- It has one to three packs, of one to four wolves. They're at the weakest joins of the ring as it stood before the player moved, and some two swaps, or fewer, would hold them all.
+- It has one to three packs, of one to four wolves. They're at the joins that were weakest before the player moved, and there's a way to hold them all within two swaps.
 - The wolves never switch, whatever the player does.
 - There are at most two swaps. Each trades the two oxen that it names and moves no other, and undo takes back just the last. Nothing can be swapped, undone or taken back after the charge.
 - Taking back a swap returns its two oxen to the places that they had just before it, and moves no other. The other swap still stands, between the same two oxen. It's refused exactly when a later swap has one of its oxen, and then nothing changes.
 - The oxen on both sides of a join that holds are inside for the next wave. Those at the front of the line take their places, and the rest of the ring and the line keep their order.
-- The "best safe ring" is the strongest of all that hold within two swaps, in a loaded night too. The player's ring is ranked as unbeaten exactly when it holds and none of those is stronger.
+- The "best safe ring" is the strongest of all that hold within two swaps, in a loaded night too. The player's ring counts as unbeaten exactly when it holds and none of those is stronger.
 
 A night:
 
 - Each broken join costs one calf, until there are none, and nothing else costs any.
 - A charge scores 10 for each wolf turned back, plus the wall, and 50 for each calf if it brings the dawn. Nothing else changes the score.
 - The night ends when the last calf goes or the season's last wave has charged, and never before or after.
-- While there are hints left, a wave's first moves nothing, and its second leaves a ring that holds. Each costs one hint, and showing the second again is free.
+- A wave's first hint moves no ox, and its second leaves a ring that holds. Each costs one hint, and does nothing if there are none left. Showing the second again is free.
 - Taking back a swap never changes the score, the calves or the hints.
 - A night counts as under way exactly if it isn't over, and a wave has charged, a swap stands or a hint has been spent. That New night then shows its warning is only tested.
-- Recording a night keeps the higher of its score and the season's best, and leaves the other seasons alone.
+- When a score is recorded, the season's best becomes the higher of the two, and the other seasons' bests don't change. That a night's score is recorded when it ends, and not before, is only tested.
 
 The journal:
 
 - It has one row for each wave that has charged, in order, with the outcome, points and wall of that charge. A wave that hasn't charged can't be opened.
-- A wave is remembered just as it stood at the charge, with only the swaps that stood then, and no later move or wave changes it. A ring is never given beside points that it wouldn't score.
-- The three views have the wave's own oxen and wolves. The first has no swaps, and the second has the player's. The third is a strongest safe ring within two swaps, and is the player's own if that was unbeaten.
-- Practice starts from the wave's opening ring and wolves, with two fresh swaps, which can be taken back as in the night. A hint does nothing there, nothing moves after its charge or in the three views, and none of it changes the wave as it was played.
-- Replaying a link's swaps gives a night only if each wave allowed them, and they end just where the night does. Reading them from the link's text, and that a good link is accepted, are only tested.
+- A wave is remembered just as it stood at the charge, with only the swaps that stood then, and no later move or wave changes it. If a saved wave's ring is missing, or wouldn't now score that wave's points, it can't be opened.
+- The three views have the wave's own oxen and wolves. As it opened has no swaps, and As played has the player's. Best ring is a strongest safe ring within two swaps, and is the player's own if that was unbeaten.
+- Practice starts from the wave's opening ring and wolves, with two fresh swaps, which can be taken back as in the night. It has no hints, and never changes the wave as it was played. No ox can be moved after its charge, or in the three views.
+- Replaying a link's swaps gives a result only if the rules allow every one, and they end just where the night does. Reading the swaps from the link's text, and that a good link is accepted, are only tested.
 
 ### Where the proofs stop
 
-- They're about the rules' functions, and about calls that return. None says what a view draws, or which move a control makes.
-- The wolves' plan is proved to be fair, unless no two swaps could lay a word across any weakest join. The game couldn't go on from such a ring. A test of all 5,657 sets of letters that can stand in the ring shows that there's none, and it has to pass again when the word list changes.
+- They say what a move does once it finishes, and not that it can never crash or hang.
+- That the next wave can always be dealt rests on a test. The game would be stuck at a ring where no two swaps could lay a word across any weakest join. A test of all 5,657 sets of letters that can stand in the ring shows that there's no such ring, and it has to pass again when the word list changes.
 - A save that was edited by hand can have any earlier reports that look possible, and so a score that wasn't earned. Its link then has no score. A link doesn't say whether hints were used.
 
 ### Checked as it's built or run
 
 - The build refuses a word list that has a repeat, isn't in order, or has a word that isn't 3 to 12 capitals or could cross one join twice. The proofs rely on that.
-- Each wave is checked against the first rule for a wave above, whenever it's made or loaded.
+- Whenever a wave is dealt or loaded, the page checks the size of its packs, that they're at the weakest joins, and that they can be held.
 - A saved night is refused, and a new one starts, unless its parts agree. Its herd is whole, its reports fit its season, no wave began after the last calf went, the report of a wave that has just charged matches that ring, and it has no more hints than the season allows.
-- The build refuses any code that saves, other than a move in the night, the next wave, a new night and the sound switch.
+- The build refuses any code that saves, other than a move in the night, the next wave, a new night and the sound switch. It doesn't check when those are used.
 - Each link is read back as it's written, and gets a result only if that gives the sender's oxen, wolves, swaps and points. One that's opened has to match its checksum of them.
 
 ### Only tested
@@ -84,7 +86,7 @@ The journal:
 - The list of swaps that stand: its names, which swap each button takes back, where the focus goes, and that it lies below Stand firm.
 - How many wolves each wave brings within those limits, and that a night's number always deals the same waves.
 - Which of the oxen that step out takes which place.
-- Saving and reloading, including saves from earlier versions, the warning for one that can't be read, that the best scores outlast it, and that only a finished night sets a record.
+- Saving and reloading, including saves from earlier versions, the warning for one that can't be read, and that the best scores outlast it.
 - That the list has the words that the owner asked for and every word that counted before. A word that's listed with -ED also has its -S and -ING forms, apart from a few rare ones. Nothing checks that a listed word is real.
 - That a newcomer's first night opens with words that overlap and a word that wraps.
 - The sentences, the words that a hint names, the word finder, and all the drawing and controls. The tests run the sound's code, but can't hear it.
