@@ -22,3 +22,27 @@ README.md names both of these gaps.
 2. **A few informal words don't count.** Words says that MEDS, SIM, DINO, TASER and GOTTA aren't listed. In First Frost, night 8, swap Tuuli with Runa and Astrid with Einar, which makes RPELEGOTTAMS. O–T then has one word, GOT, and nothing for GOTTA. The misses that turned up were mostly slang, clipped words and jargon.
 
 The other gap, a save that's edited by hand, is as README.md says and as the owner has accepted: the false score shows, and its link has no score.
+
+## 2027-01-09, a second review, of commit 35e6e64
+
+**No bug was found.**
+
+### What was tried
+
+This looked where the first review didn't. Apart from the dealing, it was all on the built page in Chromium. Phones were only emulated, and there was again no other browser, screen reader or sound.
+
+- **Dealing.** 1,000 Polar Nights (12,000 waves) were played by their hints' answers in native code, and compared with a separate model. None panicked. In every wave the herd was whole, the wolves were at the weakest joins, the answer held, and the hint named its words.
+- **The picture.** About 2,000 random actions went to two tabs, one with a mouse and one with touch, across the night, the journal, practice, links and the browser's Back button. After each, the drawn oxen, ribbons, strengths, wolves and strip agreed with the ring. Looking back, practising and opening a link saved nothing.
+- **The browser.** Back and Forward, a page restored from the back cache after another tab began a new night, a frozen tab, a restart, blocked storage, copying over plain HTTP, and links behind nine odd paths and queries all worked. If the journal's code is slow or fails to load, Journal shows nothing at first, and opens by itself once the code comes.
+- **Interrupted moves.** A drag met Undo's keys, a right click, a second finger, a cancelled touch, a turned phone and another tab's move, and no ox was left stuck or lost. Double clicks and taps on 14 buttons that open or close a dialog or a card never reached what lay beneath.
+- **Screens.** Eleven sizes from 280 to 2,560 pixels wide, three of them with larger text, and forced colors. At 280 pixels, or at 360 with text half as large again, the Best ring tab is past the edge. A swipe reached it at 360.
+
+### For the owner to decide
+
+None of these breaks a rule, and all are rare.
+
+1. **Two hints can buy nothing.** In First Frost, night 59462, make MENDSETETAHA and then MENDSLITEAHA. Wave 3 opens with MENDSLOPEAHA, which already holds and is the best ring. Hint says to try for PEA and AHA, which are there already. Show me moves no ox and doesn't say why, and the hints have gone from 4 to 2. The page did say "The ring will hold" beforehand. Of the 12,000 waves, 26 opened already holding, and 3 of those with their best ring.
+2. **Copy result can fail on a very slow device.** After Polar Night, night 7, it took 0.4 seconds. With the processor slowed 10 times it took 3.7 and still worked. Slowed 20 times, it took 7 and said "This browser wouldn't copy it." The page has no other way to get the link. Journal took about as long to open.
+3. **Scrolling during a drag leaves its target behind.** In a window of 800 by 500, on the first night, drag Gudrun onto Pipaluk, turn the wheel until Ebba is under the pointer, and let go without moving the mouse. Gudrun swaps with Pipaluk, who still has the outline. Undo takes it back.
+
+The first review's two questions still stand.
