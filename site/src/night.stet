@@ -3,7 +3,8 @@ import json { Json }
 import random
 import ./herd { Herd, Swap, ring_size, traded }
 import ./wave {
-  Memory, Pack, Wave, is_same_attack, is_taken_back, max_pack_size, max_packs, strength, wall_of,
+  Memory, Pack, Wave, is_best, is_same_attack, is_taken_back, max_pack_size, max_packs, strength,
+  wall_of, would_hold,
 }
 import ./wolves
 
@@ -293,6 +294,12 @@ pub fn Night.play(edit self, move: Move) {
         + 10 * wolves_turned(@wave)
         + wall_of(@wave.herd()).sum()
         + (if @stage() == :dawn { 50 * @calves() } else { 0 })
+  }
+
+  // No move spends a hint while the ring holds and no safe ring is stronger.
+  claim if @hints_left < old @hints_left {
+    not would_hold(old @wave.herd(), @wave.packs)
+      or not is_best(@wave.opening, @wave.packs, old @wave.swaps)
   }
 
   // A wave's first hint moves nothing, and its second leaves a ring that holds. Each costs one.
