@@ -20,7 +20,7 @@ It's written in Stet, whose pages are experimental. It has only been tried in Ch
 - **A join needs one word for each wolf.** Each one that breaks costs a calf, and the night is lost with the last calf.
 - **You score** 10 for each wolf turned back, plus the strength of all the joins, and 50 for each calf at dawn.
 - **After every charge,** including the last, the page compares your ring with the best safe one.
-- **Hint** names words that would hold, and a second hint makes the swaps. **Words** searches the list.
+- **Hint** names words that would hold, and a second hint makes the swaps. If your ring holds and no safe ring is stronger, neither costs or changes anything, and the page says so until the ring changes or the wolves charge. **Words** searches the list.
 - **New night** offers 5, 8 or 12 waves. A night's number decides its luck, so a friend can play the same one. It warns you if you'd give up a night that's under way. The browser keeps your game and your best scores.
 - **Journal** lists the waves that have charged. Choose one to see it as it opened, as it was played, or with its best ring. **Try again** practises it, with no hints. Neither changes your night, and **Back to the night** or a reload returns to it.
 - **Copy result** ends with a link, which needs no server. It opens a card with your squares and score, from which a friend can play the same night or read your journal. Only **Play this night** replaces their own.
@@ -51,7 +51,8 @@ A night:
 - Each broken join costs one calf, until there are none, and nothing else costs any.
 - A charge scores 10 for each wolf turned back, plus the wall, and 50 for each calf if it brings the dawn. Nothing else changes the score.
 - The night ends when the last calf goes or the season's last wave has charged, and never before or after.
-- A wave's first hint moves no ox, and its second leaves a ring that holds. Each costs one hint, and does nothing if there are none left. Showing the second again is free.
+- A hint is never spent while the ring holds and no safe ring within two swaps is stronger. Hint and Show me then leave the night just as it was.
+- On any other ring, a wave's first hint moves no ox, and its second leaves a ring that holds. Each costs one hint, and does nothing if there are none left. Showing the second again is free, on any ring.
 - Taking back a swap never changes the score, the calves or the hints.
 - A night counts as under way exactly if it isn't over, and a wave has charged, a swap stands or a hint has been spent. That New night then shows its warning is only tested.
 - When a score is recorded, the season's best becomes the higher of the two, and the other seasons' bests don't change. That a night's score is recorded when it ends, and not before, is only tested.

@@ -94,6 +94,19 @@ fn play_tonight(move: Move) {
   sound_for(move)
 }
 
+// How often the player has asked for a hint that wasn't needed, since the night last changed.
+pub var needless_hints = 0
+
+task forget_needless_hints {
+  restart on @tonight
+
+  @needless_hints = 0
+}
+
+pub fn ask_for_hint() {
+  if @tonight.is_hint_needless() { @needless_hints += 1 } else { play(:hint) }
+}
+
 fn sound_for(move: Move) {
   if move == :charge { sound.charge(@shown.holds()) } else { sound.chime(@readings.size) }
 }

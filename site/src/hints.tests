@@ -1,5 +1,5 @@
 import test_tabs { BrowserTab, css, open_tab }
-import ./playing { drawn_ring, make, stand_with, swap, tally }
+import ./playing { drawn_ring, look_at, make, stand_with, swap, tally }
 
 with test_tabs
 
@@ -73,4 +73,53 @@ test "Show me is free while the best ring stands, and costs a hint once it doesn
   tab.click("Stand firm")
   tab.click("Next wave")
   expect tab.is_visible("Hint (2)")
+}
+
+test "the sentence goes with any change to the ring, and doesn't come back with the ring" {
+  tab = open_at_best_ring()
+  tab.click("Hint (4)")
+
+  // The second of these trades two oxen that both wear E.
+  (first, second) = each((5, 10), (1, 8))
+  mover = if each(true, false) { tab } else { open_tab("/") }
+  swap(mover, first, second)
+  expect tab.is_visible("1 swap left") and not is_told(tab)
+  mover.click("Undo")
+  expect drawn_ring(tab) == "MENDSLOPEAHA" and not is_told(tab)
+}
+
+test "the sentence outlasts a picked ox, a refused move and practice" {
+  tab = open_at_best_ring()
+  saved = tab.stored(:local, "night")
+  tab.click("M, Malik")
+  tab.click("Hint (4)")
+  expect tab.texts(css(".ox.picked")) == ["M"]
+  tab.press("ctrl+z")
+  expect is_told(tab)
+  look_at(tab, 1)
+  tab.click("Try again")
+  swap(tab, 0, 1)
+  expect not is_told(tab)
+  tab.click("Back to the night")
+  expect is_told(tab) and tab.stored(:local, "night") == saved
+}
+
+test "with no hints left the button is disabled, even on the best ring" {
+  tab = open_tab("/")
+  for (hint, show_me) in [("Hint (4)", "Show me (3)"), ("Hint (2)", "Show me (1)")] {
+    for label in [hint, show_me, "Stand firm", "Next wave"] { tab.click(label) }
+  }
+
+  make(tab, "ITAPEDHTONEM")
+  expect tab.is_disabled("Hint (0)") and not is_told(tab)
+}
+
+test "Show again puts its own ring in place of one that ties with it" {
+  tab = open_tab("/")
+  stand_with(tab, "HEATEDIGAPES")
+  for label in ["Next wave", "Hint (4)", "Show me (3)", "Undo", "Undo"] { tab.click(label) }
+  make(tab, "HEATEDOPINES")
+  expect tally(tab)[2] == "32"
+  tab.click("Show again")
+  expect drawn_ring(tab) == "HEAPEDITONES" and tally(tab)[2] == "32" and not is_told(tab)
 }

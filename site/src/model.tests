@@ -1,5 +1,6 @@
 // Plays the same moves in the game and in a plain version of it, which is written from the rules in
-// the README. The plain one shares the word list, and is told where the wolves are.
+// the README. The plain one shares the word list, and is told where the wolves are and which
+// swaps are best.
 import json
 import test_tabs { BrowserTab, css, open_tab }
 import ./helpers { spell }
@@ -25,11 +26,18 @@ fn words_by_join(ring: [u8]) -> List<List<Text>> {
 }
 
 // `herd` is the ring's twelve letters and then the six inside, as this wave found them.
-type Plain { herd: List<u8>, swaps: List<Swap> = [], calves: Int, score: Int = 0 }
+type Plain {
+  herd: List<u8>,
+  swaps: List<Swap> = [],
+  calves: Int,
+  score: Int = 0,
+  hints: Int,
+  hints_in_wave: Int = 0,
+}
 
 fn Plain.new(night: Night) -> Plain {
   herd = night.wave.opening.oxen.map(ox => ox.letter)
-  Plain { herd, calves: night.calves(), score: night.score() }
+  Plain { herd, calves: night.calves(), score: night.score(), hints: night.hints_left }
 }
 
 fn Plain.standing(self) -> List<u8> {
@@ -68,6 +76,19 @@ fn Plain.play(edit self, move: Move) {
   }
 }
 
+fn Plain.hint(edit self, packs: [wave.Pack], best: [Swap]) {
+  if @hints_in_wave < 2 {
+    across = words_by_join(@ring())
+    best_wall = words_by_join(Plain { ..self, swaps: best }.ring()).sum(it => it.size)
+    holds = packs.all(pack => across[pack.join].size >= pack.wolves)
+    if @hints == 0 or (holds and across.sum(it => it.size) >= best_wall) { return }
+    @hints -= 1
+    @hints_in_wave += 1
+  }
+
+  if @hints_in_wave == 2 { @swaps = best }
+}
+
 fn Plain.charge(edit self, packs: [wave.Pack]) {
   strengths = words_by_join(@ring()).map(across => across.size)
   @score += strengths.sum()
@@ -86,6 +107,7 @@ fn Plain.charge(edit self, packs: [wave.Pack]) {
 
   @herd = @standing()
   @swaps = []
+  @hints_in_wave = 0
   for place in tired {
     @herd.push(@herd[place])
     @herd[place] = @herd.remove(12)
@@ -93,7 +115,7 @@ fn Plain.charge(edit self, packs: [wave.Pack]) {
 }
 
 // Random swaps seldom hold, so a player may also make the first swap of the answer, or all of it.
-type Step = swap(Swap) | undo | take_back_first | take_back_second | half_answer | answer
+type Step = swap(Swap) | undo | take_back_first | take_back_second | half_answer | answer | hint
 type Turn = List<Step> where it.size <= 3
 
 fn moves_for(step: Step, answer: [Swap]) -> List<Move> {
@@ -103,6 +125,7 @@ fn moves_for(step: Step, answer: [Swap]) -> List<Move> {
     :undo => [:undo]
     :take_back_first => [:take_back(0)]
     :take_back_second => [:take_back(1)]
+    :hint => [:hint]
     :half_answer => afresh + answer[..min(1, answer.size)].map(it => Move.swap(it))
     :answer => afresh + answer.map(it => Move.swap(it))
   }
@@ -121,8 +144,13 @@ test "a night agrees with the plain version, and can be saved after every move" 
     steps: List<Step> = turns.get(wave_number - 1) else [:answer]
     for move in steps.flat_map(step => moves_for(step, played.wave.answer)) {
       played.play(move)
-      plain.play(move)
-      expect played.wave.swaps == plain.swaps
+      if move == :hint {
+        plain.hint(played.wave.packs, played.wave.answer)
+      } else {
+        plain.play(move)
+      }
+
+      expect played.wave.swaps == plain.swaps and played.hints_left == plain.hints
       expect spell(played.wave.herd()).replace(" ", "").bytes == plain.standing()
     }
 

@@ -302,8 +302,12 @@ pub fn Night.play(edit self, move: Move) {
       or not is_best(@wave.opening, @wave.packs, old @wave.swaps)
   }
 
-  // A wave's first hint moves nothing, and its second leaves a ring that holds. Each costs one.
-  claim if not old @has_charged and move == :hint and (old @hints_left > 0 or old @help == :swaps) {
+  // A wave's first hint moves nothing, and its second leaves a ring that holds. Each costs one. A
+  // needless one changes nothing.
+  claim if not old @has_charged
+      and move == :hint
+      and (old @hints_left > 0 or old @help == :swaps)
+      and not old @is_hint_needless() {
     match old @help {
       :nothing => @help == :words and @hints_left == old @hints_left - 1 and @wave == old @wave
       :words => @help == :swaps and @hints_left == old @hints_left - 1 and @wave.holds()
@@ -329,11 +333,21 @@ pub fn Night.play(edit self, move: Move) {
 // Swaps that were paid for once can be shown again for nothing.
 pub fn Night.can_hint(self) -> Bool { @hints_left > 0 or @help == :swaps }
 
+// Whether a hint that would have to be paid for has nothing better to offer than the player's ring.
+pub fn Night.is_hint_needless(self) -> Bool {
+  claim result
+    == (@help != :swaps
+      and would_hold(@wave.herd(), @wave.packs)
+      and is_best(@wave.opening, @wave.packs, @wave.swaps))
+
+  @help != :swaps and @wave.ranking() == :unbeaten
+}
+
 // A wave's first hint names the words to make, and its second makes them.
 fn Night.take_hint(edit self) {
   proved require not @has_charged
 
-  if not @can_hint() { return }
+  if not @can_hint() or @is_hint_needless() { return }
   if @help != :swaps { @hints_left -= 1 }
   @help = if @help == :nothing { :words } else { :swaps }
   if @help == :swaps { @wave.play_answer() }

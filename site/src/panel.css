@@ -6,12 +6,15 @@ dd { margin: 0; font-size: 1.25rem; font-weight: 700; }
 .turn, #moves { --gap: 0.7rem; }
 h2 { margin: 0 0 0.2rem; color: var(--gold); font-size: 1.45rem; }
 p { margin: 0; }
-.hint { padding-inline-start: 0.7rem; border-inline-start: 3px solid var(--gold); }
+.hint, .no-hint p { padding-inline-start: 0.7rem; border-inline-start: 3px solid var(--gold); }
 .row { --gap: 0.4rem; }
 .lesson { color: var(--pale); }
 .row .primary { flex: 1; }
 button { min-height: 2.6rem; }
 .turn > button, #try-again { width: 100%; }
+
+/* A screen reader only watches a status that isn't hidden, so this leaves the flow instead. */
+.no-hint:empty { position: absolute; }
 
 .packs { display: grid; gap: 0.35rem; margin: 0; padding: 0; }
 

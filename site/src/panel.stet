@@ -95,10 +95,18 @@ view Planning() {
       "From the ring as this wave found it, try for {phrases.answer_words(game.tonight.wave)}."
     </p>
   }
+  <div class="no-hint" role="status">
+    // The key draws it afresh at each press, so that a screen reader says it again.
+    if game.needless_hints > 0 {
+      <p key={game.needless_hints}>
+        "No safe ring is stronger than this one, so no hint was used."
+      </p>
+    }
+  </div>
   <Moves>
     <button
       disabled={not game.tonight.can_hint()}
-      on.click={if event.click_count < 2 { game.play(:hint) }}
+      on.click={if event.click_count < 2 { game.ask_for_hint() }}
     >
       <Icon name={icons.lightbulb}/>{phrases.hint_label(game.tonight)}
     </button>
