@@ -139,3 +139,29 @@ test "a press that stays on its ox is a click, and any other is a drag, whatever
     expect outcome(tab) == expected
   }
 }
+
+// Drags Gudrun onto Pipaluk in a low window, and turns the wheel without moving the mouse.
+fn drag_and_scroll(pixels: F64) -> BrowserTab {
+  tab = open_tab("/")
+  tab.resize(800, 500)
+  tab.hover("G, Gudrun")
+  tab.pointer_down()
+  tab.hover("P, Pipaluk")
+  tab.scroll_by("P, Pipaluk", 0, pixels)
+  tab
+}
+
+test "after a scroll, a drag swaps with the ox that's now under the pointer" {
+  tab = drag_and_scroll(80.0)
+  expect tab.name_of(css("#places .target")) == "E, Ebba"
+  expect tab.bounding_box(css(".carried")).overlaps(tab.bounding_box("E, Ebba"))
+  tab.pointer_up()
+  expect drawn_ring(tab) == "HEAEEDITGPAS"
+}
+
+test "a scroll that takes the pointer far from every ox leaves the ring as it was" {
+  tab = drag_and_scroll(300.0)
+  expect tab.count(css("#places .target")) == 0
+  tab.pointer_up()
+  expect drawn_ring(tab) == opening
+}
