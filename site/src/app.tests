@@ -1,5 +1,5 @@
-import test_tabs { BrowserTab, css, open_tab }
-import ./geometry { Point }
+import test_tabs { css, open_tab }
+import ./playing { middle }
 
 with test_tabs
 
@@ -37,11 +37,6 @@ test "the next ox to step out is at the left of the line" {
   tab = open_tab("/")
   expect tab.texts(css(".ox[data-index='12']")) == ["N"]
   expect middle(tab, ".ox[data-index='12']").x < middle(tab, ".ox[data-index='13']").x
-}
-
-fn middle(tab: BrowserTab, selector: Str) -> Point {
-  box = tab.bounding_box(css(selector))
-  Point { x: box.x + box.width / 2.0, y: box.y + box.height / 2.0 }
 }
 
 test "the page fits a small phone" {

@@ -1,5 +1,5 @@
-import test_tabs { BrowserTab, css, open_blank_tab, open_tab }
-import ./playing { drawn_joins, drawn_ring, swap }
+import test_tabs { BrowserTab, css, open_blank_tab, open_tab, wait }
+import ./playing { drawn_joins, drawn_ring, middle, swap }
 
 with test_tabs
 
@@ -164,4 +164,59 @@ test "a scroll that takes the pointer far from every ox leaves the ring as it wa
   expect tab.count(css("#places .target")) == 0
   tab.pointer_up()
   expect drawn_ring(tab) == opening
+}
+
+// The ways that the ring can move under a pointer that's still.
+type Shift = wheel(F64) | arrow_keys | window_width(Int)
+
+// Lets go, and returns the ox that had the outline, the ring, and any ox that's picked or in the
+// air.
+fn let_go(tab: BrowserTab) -> Text {
+  outlined = List.filled_by(12, place => tab.count(css("#place-{place}.target"))).find(1)
+  tab.pointer_up()
+  "{outlined else -1} {drawn_ring(tab)} {tab.texts(css(".ox.picked, .carried")).join("")}"
+}
+
+// Lifts Astrid while Hilda is picked, and holds her over this ox.
+fn hold_astrid_over(tab: BrowserTab, ox: Str) {
+  tab.press("ctrl+z")
+  tab.click("H, Hilda")
+  tab.point_at("A, Astrid", 30, 30)
+  tab.pointer_down()
+  tab.hover(ox)
+}
+
+test "however the ring moves during a drag, it's as if the pointer had moved to that spot" {
+  set_time_limit(2m)
+  ox = each("#place-10", "#place-11", "#place-3")
+  tab = open_tab("/")
+  for shift in [
+    Shift.wheel(10.0), :wheel(80.0), :wheel(-80.0), :wheel(170.0), :wheel(400.0), :arrow_keys,
+    :window_width(640),
+  ] {
+    tab.resize(800, 500)
+    tab.scroll_by(css("#places"), 0, 90)
+    hold_astrid_over(tab, css(ox))
+    pointer = middle(tab, ox)
+    (before, carried) = (middle(tab, "#places"), middle(tab, ".carried"))
+    match shift {
+      :wheel(pixels) => tab.scroll_by(css(ox), 0, pixels)
+      // The page follows the focus to an ox that's below the window's edge.
+      :arrow_keys => for _ in 0..4 { tab.press("left") }
+      :window_width(width) => tab.resize(width, 500)
+    }
+
+    wait(1s)
+    expect middle(tab, "#places") != before
+    now = middle(tab, ".carried")
+    expect (now.x - carried.x).abs() < 1.0 and (now.y - carried.y).abs() < 1.0
+    ring = tab.bounding_box(css("#places"))
+    after_shift = let_go(tab)
+
+    // The same drag by hand, in a window that's too tall to scroll.
+    tab.resize(if shift is :window_width(width) { width } else { 800 }, 1200)
+    hold_astrid_over(tab, css(ox))
+    tab.point_at(css("#places"), pointer.x - ring.x, pointer.y - ring.y)
+    expect after_shift == let_go(tab)
+  }
 }

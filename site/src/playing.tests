@@ -1,4 +1,5 @@
 import test_tabs { BrowserTab, css }
+import ./geometry { Point }
 import ./herd { ring_size }
 import ./night { Night }
 
@@ -8,6 +9,11 @@ pub fn drawn_ring(tab: BrowserTab) -> Text {
 }
 
 pub fn drawn_joins(tab: BrowserTab) -> Text { tab.texts(css(".join")).join(" ") }
+
+pub fn middle(tab: BrowserTab, selector: Str) -> Point {
+  box = tab.bounding_box(css(selector))
+  Point { x: box.x + box.width / 2.0, y: box.y + box.height / 2.0 }
+}
 
 pub fn swap(tab: BrowserTab, first: Int, second: Int) {
   tab.click(css("#place-{first}"))
