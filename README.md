@@ -83,6 +83,7 @@ The journal:
 
 - That no move goes to your night while you look back, practise or have a link open, and so that your night, hints and best scores stay as they were.
 - That a link is at most 82 characters after its #, can't be read once it's cut short, and leaves the address when you play it or return to your night.
+- That a drag swaps only with the ox that you let go on, even if the page has scrolled or the window has changed size since the pointer last moved.
 - Which oxen are marked, how their swaps are named, and that the best ring has the lesson's words.
 - The list of swaps that stand: its names, which swap each button takes back, where the focus goes, and that it lies below Stand firm.
 - How many wolves each wave brings within those limits, and that a night's number always deals the same waves.

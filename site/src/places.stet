@@ -45,7 +45,7 @@ pub view Places() {
   live drag = dragging.drag<Place>(
     on.lift: lift(value),
     on.follow: follow(),
-    on.drop: game.drop(),
+    on.drop: drop(),
     on.cancel: game.put_back(),
   )
 
@@ -57,6 +57,19 @@ pub view Places() {
 
   fn follow() {
     if in_scene(@drag.pointer) is some(point) { game.carry_to(point) }
+  }
+
+  // A scroll or a resize moves the ring under a pointer that's still.
+  task follow_ring {
+    run while @drag.is_lifted
+
+    await page.watch_rect("#places", _ => follow())
+  }
+
+  // The ring may have moved since the last frame.
+  fn drop() {
+    follow()
+    game.drop()
   }
 
   <div id="places" role="group" aria-label="The ring, clockwise from the top">
