@@ -1,5 +1,6 @@
 import widgets/dialog
 import widgets/toasts
+import ./copying { BrowserCopier, Copier }
 import ./game
 import ./invitation { Card }
 import ./keys
@@ -11,6 +12,8 @@ import ./scene { Scene }
 import ./sky { Sky }
 import ./sound
 import ./strip { Strip }
+
+with Copier = BrowserCopier {}
 
 // Nothing else saves, so the code that looks back, practises or opens a link can't.
 claim never uses Storage.set except [game.play_tonight, game.next_wave, game.start, sound.toggle]

@@ -2,6 +2,7 @@
 import browser
 import router
 import widgets/toasts
+import ./copying { Copier }
 import ./game
 import ./masthead
 import ./phrases
@@ -12,7 +13,7 @@ action copy_result() {
   skip if running
 
   path = router.url.cut('#').0.cut('?').0
-  if await Clipboard.write(phrases.to_share(game.tonight, "{window.origin}{path}")) {
+  if await Copier.write(phrases.to_share(game.tonight, "{window.origin}{path}")) is :copied {
     toasts.show("Copied. Send it to a friend!", kind: :success)
   } else {
     toasts.show("This browser wouldn't copy it.", kind: :error)
