@@ -1,13 +1,20 @@
-import test_tabs { open_tab }
+import json
+import sim
+import test_tabs { BrowserTab, becomes_true, open_tab, wait }
+import ./night { Night, Season }
 import ./playing { lose }
 
-type FakeCopier {}
+// A browser that takes this long to refuse.
+type Refusing { after: Duration = 0s }
 
-FakeCopier is Copier {
-  fn write(self, _text: Str) -> Copier.write { :refused }
+Refusing is Copier {
+  fn write(self, _text: Str) -> Copier.write {
+    Sim.delay(@after.ms())
+    :refused
+  }
 }
 
-with test_tabs, Copier = FakeCopier {}
+with test_tabs, Copier = Refusing {}
 
 const message = "This browser wouldn't copy it."
 const lines = "Select these lines to copy them yourself"
@@ -24,4 +31,43 @@ test "a result that the browser won't copy is shown, until the night is replayed
   expect not tab.is_visible(lines)
   lose(tab)
   expect tab.is_visible("Copy result") and not tab.is_visible(lines)
+}
+
+fn finished(season: Season, number: Int, is_held: Bool) -> Night {
+  var night = Night(season, number)
+  while not night.is_over() {
+    night.next_wave()
+    if is_held {
+      for swap in copy night.wave.answer { night.play(:swap(swap)) }
+    }
+
+    night.play(:charge)
+  }
+
+  night
+}
+
+fn open_at(night: Night) -> BrowserTab {
+  tab = open_tab("/")
+  tab.store(:local, "night", json.encode(night))
+  tab
+}
+
+test "whatever the browser answers, the result is either copied or shown" {
+  set_time_limit(2m)
+  tab = open_at(finished(:autumn, 26, each(true, false)))
+  answer: Copier.write = each(:copied, :refused, :timed_out, :canceled, :malformed)
+  Copier.write.answer_next(answer)
+  tab.click("Copy result")
+  expect tab.is_visible(message) == (answer != :copied)
+  wait(1m)
+  expect tab.is_visible(lines) == (answer != :copied)
+  if answer != :copied { expect tab.value(lines) == Copier.write.calls[0].args.text }
+}
+
+test "a browser that never answers is given up on" with Copier = Refusing { after: 24h } {
+  tab = open_at(finished(:autumn, 26, false))
+  tab.click("Copy result")
+  expect not tab.is_visible(message)
+  expect becomes_true(10s, () => tab.is_visible(message)) and tab.is_visible(lines)
 }
