@@ -23,7 +23,7 @@ It's written in Stet, whose pages are experimental. It has only been tried in Ch
 - **Hint** names words that would hold, and a second hint makes the swaps. If your ring holds and no safe ring is stronger, neither costs or changes anything, and the page says so until the ring changes or the wolves charge. **Words** searches the list.
 - **New night** offers 5, 8 or 12 waves. A night's number decides its luck, so a friend can play the same one. It warns you if you'd give up a night that's under way. The browser keeps your game and your best scores.
 - **Journal** lists the waves that have charged. Choose one to see it as it opened, as it was played, or with its best ring. **Try again** practises it, with no hints. Neither changes your night, and **Back to the night** or a reload returns to it.
-- **Copy result** ends with a link, which needs no server. It opens a card with your squares and score, from which a friend can play the same night or read your journal. Only **Play this night** replaces their own.
+- **Copy result** ends with a link, which needs no server. It opens a card with your squares and score, from which a friend can play the same night or read your journal. Only **Play this night** replaces their own. If the browser won't copy, the page says so and shows the same three lines to select by hand.
 
 ## The rules that it keeps
 
@@ -84,6 +84,7 @@ The journal:
 - That no move goes to your night while you look back, practise or have a link open, and so that your night, hints and best scores stay as they were.
 - That a link is at most 82 characters after its #, can't be read once it's cut short, and leaves the address when you play it or return to your night.
 - That a drag swaps only with the ox that you let go on, even if the page has scrolled or the window has changed size since the pointer last moved.
+- That a result which the browser refuses to copy, or never answers for, is shown instead, and fits a phone. A browser that throws an error is treated the same, but that was only tried by hand.
 - Which oxen are marked, how their swaps are named, and that the best ring has the lesson's words.
 - The list of swaps that stand: its names, which swap each button takes back, where the focus goes, and that it lies below Stand firm.
 - How many wolves each wave brings within those limits, and that a night's number always deals the same waves.
@@ -105,6 +106,7 @@ site/src/model.tests has a plain version of the game. It's compared with generat
 - A wave is "Not recorded" if an older save didn't keep its ring, or if it no longer fits the word list. The night goes on either way. An older save does have the ring of a wave that has just charged, so that one can be opened.
 - A night that has such a wave, or that its number would now deal differently, gets a link with no result. A link whose moves would give other rings, wolves or points than the sender's, as they may after a change to the word list, can't be read.
 - A link's card takes the place of the ring, since your own night may be the same one. A reload in a friend's journal goes back to the card.
+- A browser that hasn't answered Copy result in 5 seconds counts as one that won't copy. The lines to select take the focus, and stay until you reload or leave that night's ending. Looking back at a wave leaves it, and opening a dialog doesn't.
 - "That link couldn't be read." stays until your next move.
 - If another tab starts a new night while you look back at the old one, you're returned to the new night.
 

@@ -1,12 +1,16 @@
-// The clipboard is behind a port, so that a test can choose what the browser answers.
+// The clipboard, behind a port so that every call ends with an answer, and a test can choose which.
+import tasks
+
 pub port Copier {
-  write(text: Str) within forever -> copied | refused
+  write(text: Str) within 5s -> copied | refused
 }
 
 pub data BrowserCopier {}
 
 pub BrowserCopier is Copier {
+  // Clipboard.write panics if the browser throws.
   fn write(self, text: Str) -> Copier.write {
-    if await Clipboard.write(text) { :copied } else { :refused }
+    is_copied = await tasks.isolated(() => await Clipboard.write(text)) catch _ { false }
+    if is_copied { :copied } else { :refused }
   }
 }

@@ -16,3 +16,6 @@ button { flex: 1 0 auto; min-height: 2.6rem; }
 
 p { display: flex; align-items: baseline; justify-content: space-between; margin: 0; }
 strong { font-family: var(--font-heading); font-size: 2.2rem; }
+
+/* The margin keeps the lines clear of the toast that comes with them. */
+textarea { width: 100%; background: #0b1433; resize: none; scroll-margin-bottom: 6rem; }

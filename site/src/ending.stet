@@ -9,18 +9,25 @@ import ./phrases
 
 fn replay() { game.start(game.tonight.season, game.tonight.number) }
 
-action copy_result() {
-  skip if running
-
-  path = router.url.cut('#').0.cut('?').0
-  if await Copier.write(phrases.to_share(game.tonight, "{window.origin}{path}")) is :copied {
-    toasts.show("Copied. Send it to a friend!", kind: :success)
-  } else {
-    toasts.show("This browser wouldn't copy it.", kind: :error)
-  }
-}
-
 pub view Ending() {
+  // The result, once the browser has failed to copy it.
+  var uncopied: Text? = none
+
+  action copy_result() {
+    skip if running
+
+    path = router.url.cut('#').0.cut('?').0
+    lines = phrases.to_share(game.tonight, "{window.origin}{path}")
+    if await Copier.write(lines) is :copied {
+      toasts.show("Copied. Send it to a friend!", kind: :success)
+    } else {
+      toasts.show("This browser wouldn't copy it.", kind: :error)
+      @uncopied = lines
+      Window.focus("uncopied")
+      Window.scroll_into_view("uncopied")
+    }
+  }
+
   <p>
     <strong>"{game.tonight.score()} points"</strong>
     if game.best_in(game.tonight.season) is some(best) { <span>"Your best is {best}"</span> }
@@ -35,6 +42,12 @@ pub view Ending() {
       </li>
     }
   </ol>
+  if @uncopied is some(lines) {
+    <label>
+      "Select these lines to copy them yourself"
+      <textarea id="uncopied" readonly rows="6" value={lines}></textarea>
+    </label>
+  }
   <div class="row">
     <button on.click={if event.click_count < 2 { replay() }}>
       "Replay"

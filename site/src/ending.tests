@@ -1,8 +1,8 @@
 import json
 import sim
-import test_tabs { BrowserTab, becomes_true, open_tab, wait }
+import test_tabs { BrowserTab, becomes_true, css, open_tab, wait }
 import ./night { Night, Season }
-import ./playing { lose }
+import ./playing { look_at, lose }
 
 // A browser that takes this long to refuse.
 type Refusing { after: Duration = 0s }
@@ -59,7 +59,7 @@ test "whatever the browser answers, the result is either copied or shown" {
   answer: Copier.write = each(:copied, :refused, :timed_out, :canceled, :malformed)
   Copier.write.answer_next(answer)
   tab.click("Copy result")
-  expect tab.is_visible(message) == (answer != :copied)
+  expect becomes_true(10s, () => tab.is_visible(message)) == (answer != :copied)
   wait(1m)
   expect tab.is_visible(lines) == (answer != :copied)
   if answer != :copied { expect tab.value(lines) == Copier.write.calls[0].args.text }
@@ -70,4 +70,42 @@ test "a browser that never answers is given up on" with Copier = Refusing { afte
   tab.click("Copy result")
   expect not tab.is_visible(message)
   expect becomes_true(10s, () => tab.is_visible(message)) and tab.is_visible(lines)
+}
+
+test "the lines stay through a dialog, and through a later copy that works" {
+  tab = open_at(finished(:autumn, 26, false))
+  tab.press_in("Copy result", "enter")
+  expect tab.is_focused(lines)
+  tab.click("Another night")
+  tab.click("Cancel")
+  Copier.write.answer_next(:copied)
+  tab.click("Copy result")
+  expect tab.is_visible("Copied. Send it to a friend!") and tab.is_visible(lines)
+}
+
+test "the lines go with a reload, a look back, or another tab's finished night" {
+  tab = open_at(finished(:autumn, 26, false))
+  tab.click("Copy result")
+  expect tab.is_visible(lines)
+  match each(0..3) {
+    0 => tab.reload()
+    1 => {
+      look_at(tab, 1)
+      tab.click("Back to the night")
+    }
+    else => tab.store(:local, "night", json.encode(finished(:autumn, 26, true)))
+  }
+
+  expect tab.is_visible("Copy result") and not tab.is_visible(lines)
+}
+
+test "a long night's lines come into view on a phone, and the message doesn't cover them" {
+  set_time_limit(2m)
+  tab = open_at(finished(:polar, 7, true))
+  tab.resize(280, 568)
+  tab.click("Copy result")
+  wait(1s)
+  box = tab.bounding_box(lines)
+  expect box.x >= 0.0 and box.x + box.width <= 280.0 and not tab.overflows_horizontally(lines)
+  expect box.y >= 0.0 and box.y + box.height <= tab.bounding_box(css(".toast")).y
 }

@@ -27,7 +27,9 @@ pub view Turn() {
     if game.tonight.is_over() {
       // A lost night has its lesson in the advice.
       if game.tonight.stage() == :dawn { <Lesson/> }
-      <Ending/>
+
+      // Another tab can put one finished night in the place of another.
+      <Ending key={game.tonight}/>
     } else {
       <Packs tense={if game.has_charged { :did } else { :will }}/>
       if game.tonight.has_charged { <Aftermath/> } else { <Planning/> }
