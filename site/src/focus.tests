@@ -1,5 +1,5 @@
 import test_tabs { css, open_tab }
-import ./playing { lose }
+import ./playing { lose, open_screen, screens }
 
 with test_tabs
 
@@ -15,4 +15,27 @@ test "after Replay, and after Another night, the ox at the top has the focus and
   tab.press_in(each("Begin", "Night number"), "enter")
   expect tab.is_focused("M, Malik") and tab.is_focused(css("#place-0"))
   expect tab.count(css(".ox.picked")) == 0
+}
+
+// The two Take back buttons read alike, and swap_list.tests follows their focus.
+test "whichever button is pressed by keyboard, something still has the focus" {
+  set_time_limit(2m)
+  screen = each(screens())
+  first = open_screen(screen)
+  buttons = if first.count(css("dialog")) > 0 {
+    "dialog button:enabled"
+  } else {
+    ":is(.standing, .turn, .invitation) button:enabled:not(.made *)"
+  }
+
+  var lost_by = List<Text>()
+  for label in first.texts(css(buttons)) {
+    // Each has a browser of its own, so that it starts with nothing saved.
+    tab = open_screen(screen, browser: label)
+    tab.press_in(css(buttons, text: label), "enter")
+    if tab.count(css(":focus:not(body, :disabled)")) != 1 { lost_by.push(label) }
+    tab.close()
+  }
+
+  expect lost_by == []
 }

@@ -1,4 +1,4 @@
-import test_tabs { BrowserTab, css }
+import test_tabs { BrowserTab, css, open_tab }
 import ./geometry { Point }
 import ./herd { ring_size }
 import ./night { Night }
@@ -99,4 +99,40 @@ pub fn copy_result(tab: BrowserTab) -> (Text, Text) {
   (result, some(link)) = copied.cut_last('\n') else panic("there's only one line")
   expect link.starts_with("http") and link.bytes.count(it => it == '/') == 3
   ("{result}", "/{link.cut_last('/').1 else ""}")
+}
+
+// One of each thing that the page can show: an address, and the buttons to press from there.
+pub fn screens() -> List<(Text, List<Text>)> {
+  link = "/#autumn-26-zz-17b5799f"
+  hinted: List<Text> = ["Hint (4)", "Show me (3)"]
+  broken: List<Text> = ["Stand firm", "Let them come"]
+  lost = broken + ["Next wave"] + broken + ["Next wave"] + broken
+  looking = broken + ["Journal", "Wave 1"]
+  [
+    ("/", []),
+    ("/", ["Rules"]),
+    ("/", ["Words"]),
+    ("/", ["New night"]),
+    ("/", ["Stand firm"]),
+    ("/", hinted),
+    ("/", hinted + ["Undo"]),
+    ("/", hinted + ["Stand firm", "Next wave", "Hint (2)"] + broken + ["Next wave"]),
+    ("/", broken),
+    ("/", broken + ["Journal"]),
+    ("/", looking),
+    ("/", looking + ["Try again"]),
+    ("/", looking + ["Try again", "Stand firm"]),
+    ("/", lost),
+    ("/", lost + ["Another night"]),
+    (link, []),
+    (link, ["New night"]),
+    (link, ["See how it went"]),
+    (link, ["See how it went", "Wave 1"]),
+  ]
+}
+
+pub fn open_screen(screen: (Text, List<Text>), browser: Str = "tab") -> BrowserTab {
+  tab = open_tab(screen.0, browser: browser)
+  for button in screen.1 { tab.press_in(button, "enter") }
+  tab
 }
