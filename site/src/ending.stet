@@ -7,7 +7,10 @@ import ./game
 import ./masthead
 import ./phrases
 
-fn replay() { game.start(game.tonight.season, game.tonight.number) }
+fn replay() {
+  game.start(game.tonight.season, game.tonight.number)
+  Window.focus("place-0")
+}
 
 pub view Ending() {
   // The result, once the browser has failed to copy it.
@@ -56,7 +59,7 @@ pub view Ending() {
     <button
       id="go-on"
       class="primary"
-      on.click={if event.click_count < 2 { masthead.open(:new_night) }}
+      on.click={if event.click_count < 2 { masthead.open(:another_night) }}
     >
       "Another night"
     </button>

@@ -17,6 +17,11 @@ test "after Replay, and after Another night, the ox at the top has the focus and
   expect tab.count(css(".ox.picked")) == 0
 }
 
+test "after New night, the focus goes back to that button" {
+  tab = open_screen(("/", ["New night", "Begin"]))
+  expect tab.is_focused("New night")
+}
+
 // The two Take back buttons read alike, and swap_list.tests follows their focus.
 test "whichever button is pressed by keyboard, something still has the focus" {
   set_time_limit(2m)

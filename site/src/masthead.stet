@@ -7,7 +7,7 @@ import ./new_night { NewNight }
 import ./sound
 import ./word_finder { WordFinder }
 
-pub type Sheet = help | words | journal | new_night
+pub type Sheet = help | words | journal | new_night | another_night
 
 var showing: Sheet? = none
 
@@ -57,6 +57,8 @@ pub view Masthead() {
       :words => <WordFinder on.close={@showing = none}/>
       :journal => <JournalSheet on.close={@showing = none}/>
       :new_night => <NewNight on.close={@showing = none}/>
+      // The button that opened this goes with the ending, so the focus can't return to it.
+      :another_night => <NewNight on.close={@showing = none} on.begin={Window.focus("place-0")}/>
     }
   }
 }

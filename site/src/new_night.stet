@@ -3,13 +3,14 @@ import widgets/dialog
 import ./game
 import ./night { NightNumber, Season, last_number }
 
-pub view NewNight(on.close) {
+pub view NewNight(on.close, on.begin) {
   var season = game.tonight.season
   var number: NightNumber? = none
 
   fn begin() {
     game.start(@season, @number else (1 + Random.below(last_number)))
     on.close()
+    on.begin()
   }
 
   <dialog.Dialog aria-label="Choose a night" on.close={on.close()}>

@@ -90,6 +90,11 @@ task withdraw_question {
   charge.stop()
 }
 
+fn ask_for_hint() {
+  game.ask_for_hint()
+  if not game.tonight.can_hint() { Window.focus("moves") }
+}
+
 // Some buttons change under the pointer, so the second half of a double click is ignored.
 view Planning() {
   if game.tonight.help == :words {
@@ -108,7 +113,7 @@ view Planning() {
   <Moves>
     <button
       disabled={not game.tonight.can_hint()}
-      on.click={if event.click_count < 2 { game.ask_for_hint() }}
+      on.click={if event.click_count < 2 { ask_for_hint() }}
     >
       <Icon name={icons.lightbulb}/>{phrases.hint_label(game.tonight)}
     </button>
@@ -119,7 +124,8 @@ view Planning() {
 }
 
 // The list comes after the buttons, so that it never pushes Stand firm down. If a swap's button
-// goes while it has the focus, as it does with the keys for Undo, this group gets it.
+// goes while it has the focus, as it does with the keys for Undo, this group gets it. So it does
+// when Undo or Hint is pressed for the last time, since a disabled button can't keep the focus.
 view Moves(children: view()) {
   <div id="moves" class="stack" role="group" aria-label="Your moves" tabindex="-1">
     <div class="row"><Undo/>children()</div>
@@ -127,8 +133,13 @@ view Moves(children: view()) {
   </div>
 }
 
+fn undo() {
+  game.play(:undo)
+  if game.shown.swaps.is_empty() { Window.focus("moves") }
+}
+
 view Undo() {
-  <button disabled={game.shown.swaps_left() == max_swaps} on.click={game.play(:undo)}>
+  <button disabled={game.shown.swaps_left() == max_swaps} on.click={undo()}>
     <Icon name={icons.undo_2}/>"Undo"
   </button>
 }
