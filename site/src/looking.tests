@@ -188,3 +188,20 @@ test "the keys for Undo don't reach the night from the journal" {
   tab.press("escape")
   expect drawn_ring(tab) == "EHAGEDINOAPS"
 }
+
+test "on a narrow screen, all three views can be read whole and pressed" {
+  tab = open_tab("/")
+  tab.resize(280, 653)
+  stand_with(tab, "HEAGEDITEAPS")
+  look_at(tab, 1)
+  row = tab.bounding_box(css("[role=tablist]"))
+  expect not tab.overflows_horizontally(css("[role=tablist], [role=tab]"))
+  for (name, ring) in [
+    ("As it opened", "HEAGEDITEPAS"), ("As played", "HEAGEDITEAPS"), ("Best ring", "HEATEDIGAPES"),
+  ] {
+    box = tab.bounding_box(name)
+    expect row.x <= box.x and box.x + box.width <= row.x + row.width <= 280.0
+    tab.click(name)
+    expect drawn_ring(tab) == ring
+  }
+}
