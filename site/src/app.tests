@@ -1,5 +1,5 @@
 import test_tabs { css, open_tab }
-import ./playing { middle }
+import ./playing { middle, open_screen, screens }
 
 with test_tabs
 
@@ -73,6 +73,25 @@ test "the card, the journal, a look and practice each fit a small phone" {
     expect box.x >= 0.0 and box.x + box.width <= 320.0 and not tab.overflows_horizontally(css(part))
     tab.click(next)
   }
+}
+
+test "down to 280 pixels wide, no screen has a control or a row that's cut off" {
+  set_time_limit(2m)
+  tab = open_screen(each(screens()))
+  var cut_off = List<Text>()
+  for width in [390, 320, 300, 280] {
+    tab.resize(width, 653)
+    for part in [
+      "html", "header", ".card", "dialog", ".data-table", "[role=tablist]", ".row", "button",
+    ] {
+      if tab.count(css(part)) == 0 { continue }
+      is_outside =
+        tab.bounding_boxes(css(part)).any(it => it.x < 0.0 or it.x + it.width > F64(width))
+      if is_outside or tab.overflows_horizontally(css(part)) { cut_off.push("{part} at {width}") }
+    }
+  }
+
+  expect cut_off == []
 }
 
 test "random play never breaks the page or loses an ox" {
