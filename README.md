@@ -86,6 +86,7 @@ The journal:
 - That a drag swaps only with the ox that you let go on, even if the page has scrolled or the window has changed size since the pointer last moved.
 - That a result which the browser refuses to copy, or never answers for, is shown instead, and fits a phone. A browser that throws an error is treated the same, but that was only tried by hand.
 - That no button of the game leaves the keyboard without a focus. After Replay, or Another night and Begin, the ox at the top has it.
+- That each screen fits a window 280 pixels wide, with nothing to scroll sideways.
 - Which oxen are marked, how their swaps are named, and that the best ring has the lesson's words.
 - The list of swaps that stand: its names, which swap each button takes back, where the focus goes, and that it lies below Stand firm.
 - How many wolves each wave brings within those limits, and that a night's number always deals the same waves.

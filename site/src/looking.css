@@ -19,3 +19,9 @@ p { margin: 0; }
 .views { order: -1; }
 .views :global([role="tab"]) { flex: 1; background: none; }
 .views > button { width: 100%; min-height: 2.6rem; }
+
+/* The three names have to fit without scrolling, so they close up, and then wrap if they must. */
+@media (max-width: 24rem) {
+  .views :global([role="tablist"]) { gap: 0.4rem; }
+  .views :global([role="tab"]) { flex: auto; white-space: normal; }
+}
