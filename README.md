@@ -9,14 +9,10 @@ It's written in Stet, whose pages are experimental. It has only been tried in Ch
     stet prove          # proves the claims
     stet release        # writes the site to site/dist
 
-## An open question
-
-**Should the first swap be taken back when the second moved one of its oxen again?** Say that Hilda swaps with Einar, and then with Anouk. Anouk now stands in Einar's old place, so he can't return while she stays, and no ox may be duplicated or lost. If Hilda swaps with Einar twice, they're already back, and the second swap couldn't stand without moving them. In both cases the first Take back is disabled, and says to take back the second swap first. The other ways would move a third ox, or list a swap that was never made.
-
 ## Playing
 
 - **To swap,** click two oxen, or drag one onto another. Or Tab to the ring, move by the arrows or by typing a letter, and press Enter. You can undo until you press **Stand firm**.
-- **Take back** is beside each swap that stands, in a list below Stand firm, while you plan a wave or practise one. It returns that swap's two oxen, moves no other, and gives you the swap to spend again. It works on a hint's swaps too, and never changes your score, calves or hints. The journal and a link have just the swaps that stood at the charge. **Undo** takes back the last one that stands.
+- **Take back** is beside each swap that stands, in a list below Stand firm, while you plan a wave or practise one. It returns that swap's two oxen, moves no other, and gives you the swap to spend again. It works on a hint's swaps too, and never changes your score, calves or hints. If the second swap moved one of the first's oxen again, even in a hint, the first Take back is disabled and says to take back the second first. The journal and a link have just the swaps that stood at the charge. **Undo** takes back the last one that stands.
 - **A join needs one word for each wolf.** Each one that breaks costs a calf, and the night is lost with the last calf.
 - **You score** 10 for each wolf turned back, plus the strength of all the joins, and 50 for each calf at dawn.
 - **After every charge,** including the last, the page compares your ring with the best safe one.
@@ -94,7 +90,7 @@ The journal:
 - Saving and reloading, including saves from earlier versions, the warning for one that can't be read, and that the best scores outlast it.
 - That the list has the words that the owner asked for and every word that counted before. A word that's listed with -ED also has its -S and -ING forms, apart from a few rare ones. Nothing checks that a listed word is real.
 - That a newcomer's first night opens with words that overlap and a word that wraps.
-- The sentences, the words that a hint names, the word finder, and all the drawing and controls. The tests run the sound's code, but can't hear it.
+- The sentences, including when the one about an unused hint comes and goes, the words that a hint names, the word finder, and all the drawing and controls. The tests run the sound's code, but can't hear it.
 
 site/src/model.tests has a plain version of the game. It's compared with generated nights, with Take back after every possible second swap, and with what the page shows at every swap of a long one, in its journal and through its link.
 
