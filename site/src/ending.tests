@@ -109,3 +109,13 @@ test "a long night's lines come into view on a phone, and the message doesn't co
   expect box.x >= 0.0 and box.x + box.width <= 280.0 and not tab.overflows_horizontally(lines)
   expect box.y >= 0.0 and box.y + box.height <= tab.bounding_box(css(".toast")).y
 }
+
+test "a refusal that comes after Replay leaves no lines for the next ending"
+    with Copier = Refusing { after: 3s } {
+  tab = open_at(finished(:autumn, 26, false))
+  tab.click("Copy result")
+  tab.click("Replay")
+  expect becomes_true(10s, () => tab.is_visible(message))
+  lose(tab)
+  expect tab.is_visible("Copy result") and not tab.is_visible(lines)
+}
