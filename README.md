@@ -47,7 +47,7 @@ A night:
 - Each broken join costs one calf, until there are none, and nothing else costs any.
 - A charge scores 10 for each wolf turned back, plus the wall, and 50 for each calf if it brings the dawn. Nothing else changes the score.
 - The night ends when the last calf goes or the season's last wave has charged, and never before or after.
-- A hint is never spent while the ring holds and no safe ring within two swaps is stronger. Hint and Show me then leave the night just as it was.
+- A hint is never spent while the ring holds and no safe ring within two swaps is stronger. Hint and Show me then leave the ring, its swaps and the score as they were.
 - On any other ring, a wave's first hint moves no ox, and its second leaves a ring that holds. Each costs one hint, and does nothing if there are none left. Showing the second again is free, on any ring.
 - Taking back a swap never changes the score, the calves or the hints.
 - A night counts as under way exactly if it isn't over, and a wave has charged, a swap stands or a hint has been spent. That New night then shows its warning is only tested.
@@ -81,7 +81,7 @@ The journal:
 - That a link is at most 82 characters after its #, can't be read once it's cut short, and leaves the address when you play it or return to your night.
 - That a drag swaps only with the ox that you let go on, even if the page has scrolled or the window has changed size since the pointer last moved.
 - That a result which the browser refuses to copy, or never answers for, is shown instead, and fits a phone. A browser that throws an error is treated the same, but that was only tried by hand.
-- That no button of the game leaves the keyboard without a focus. After Replay, or Another night and Begin, the ox at the top has it.
+- That no button in a card or a dialog leaves the keyboard without a focus. After Replay, or Another night and Begin, the ox at the top has it.
 - That each screen fits a window 280 pixels wide, with nothing to scroll sideways.
 - Which oxen are marked, how their swaps are named, and that the best ring has the lesson's words.
 - The list of swaps that stand: its names, which swap each button takes back, where the focus goes, and that it lies below Stand firm.
@@ -92,7 +92,7 @@ The journal:
 - That a newcomer's first night opens with words that overlap and a word that wraps.
 - The sentences, including when the one about an unused hint comes and goes, the words that a hint names, the word finder, and all the drawing and controls. The tests run the sound's code, but can't hear it.
 
-site/src/model.tests has a plain version of the game. It's compared with generated nights, with Take back after every possible second swap, and with what the page shows at every swap of a long one, in its journal and through its link.
+site/src/model.tests has a plain version of the game. It's compared with generated nights and their hints, with Take back after every possible second swap, and with what the page shows at every swap of a long one, in its journal and through its link.
 
 ## Where the brief is silent
 
