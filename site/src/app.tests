@@ -1,5 +1,6 @@
 import test_tabs { css, open_tab }
-import ./playing { middle, open_screen, screens }
+import ./testing/reading { middle }
+import ./testing/screens { open_screen, screens }
 
 with test_tabs
 

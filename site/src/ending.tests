@@ -2,7 +2,7 @@ import json
 import sim
 import test_tabs { BrowserTab, becomes_true, css, open_tab, wait }
 import ./night { Night, Season }
-import ./playing { look_at, lose }
+import ./testing/playing { look_at, lose }
 
 // A browser that takes this long to refuse.
 type Refusing { after: Duration = 0s }

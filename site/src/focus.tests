@@ -1,5 +1,6 @@
 import test_tabs { css, open_tab }
-import ./playing { lose, open_screen, screens }
+import ./testing/playing { lose }
+import ./testing/screens { open_screen, screens }
 
 with test_tabs
 

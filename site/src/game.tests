@@ -1,6 +1,7 @@
 import json
 import test_tabs { css, open_tab }
-import ./playing { drawn_ring, swap, tally }
+import ./testing/playing { swap }
+import ./testing/reading { drawn_ring, tally }
 
 test "a reload keeps the night, and doesn't give a swap back" with test_tabs {
   tab = open_tab("/")

@@ -1,4 +1,4 @@
-import ./helpers { herd_of, spell }
+import ./testing/letters { herd_of, spell }
 
 test "a swap trades two oxen and moves nobody else" {
   var herd = herd_of("STAREDGHMPLN AEEIOT")

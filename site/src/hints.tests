@@ -1,5 +1,6 @@
 import test_tabs { BrowserTab, css, open_tab }
-import ./playing { drawn_ring, look_at, make, stand_with, swap, tally }
+import ./testing/playing { look_at, make, stand_with, swap }
+import ./testing/reading { drawn_ring, tally }
 
 with test_tabs
 

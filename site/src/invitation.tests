@@ -1,9 +1,7 @@
 import json
 import test_tabs { BrowserTab, css, open_blank_tab, open_tab }
-import ./playing {
-  copy_result, drawn_ring, hold_waves, journal_rows, look_at, lose, read_journal, stand_with, swap,
-  tally,
-}
+import ./testing/playing { copy_result, hold_waves, look_at, lose, read_journal, stand_with, swap }
+import ./testing/reading { drawn_ring, journal_rows, tally }
 
 with test_tabs
 

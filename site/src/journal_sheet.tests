@@ -1,5 +1,6 @@
 import test_tabs { css, open_tab }
-import ./playing { drawn_ring, journal_rows, look_at, lose, read_journal, stand_with }
+import ./testing/playing { look_at, lose, read_journal, stand_with }
+import ./testing/reading { drawn_ring, journal_rows }
 
 with test_tabs
 

@@ -1,19 +1,15 @@
 import test_tabs { BrowserTab, css, open_tab }
-import ./playing {
-  drawn_joins, drawn_ring, look_at, lose, make, read_journal, stand_with, swap, tally,
-}
+import ./testing/playing { look_at, lose, make, read_journal, stand_with, swap }
+import ./testing/reading { drawn_joins, drawn_ring, marked, tally }
 
 with test_tabs
 
 // The ring, those who are resting, where the wolves are, and the names of the marked oxen.
 fn picture(tab: BrowserTab) -> Text {
   resting = List.filled_by(6, at => tab.texts(css(".ox[data-index='{12 + at}']")).join(""))
-  labels = List.filled_by(12, place => tab.name_of(css("#place-{place}")))
-  marked = labels.filter_map(label => label.strip_suffix(", moved").map(it => "{it[3..]}"))
-  expect tab.texts(css(".ox.moved")).sorted() == marked.map(name => "{name[..1]}").sorted()
-  expect tab.count(css(".strip .moved")) == marked.size
+  names = marked(tab).map(label => "{label[3..]}")
   wolves = List.filled_by(12, join => "{join} ".repeat(tab.count(css(".wolf[data-join='{join}']"))))
-  "{drawn_ring(tab)} {resting.join("")} {wolves.join("")}[{marked.join(" ")}]"
+  "{drawn_ring(tab)} {resting.join("")} {wolves.join("")}[{names.join(" ")}]"
 }
 
 test "a wave is drawn as it was played, as it opened and with its best ring" {

@@ -3,13 +3,14 @@
 // swaps are best.
 import json
 import test_tabs { BrowserTab, css, open_tab }
-import ./helpers { spell }
 import ./herd { Swap }
 import ./link
 import ./night { Move, Night, Season }
-import ./playing { drawn_joins, drawn_ring, look_at, read_journal, tally }
 import ./wave
 import ./words
+import ./testing/letters { spell }
+import ./testing/playing { look_at, read_journal, swap }
+import ./testing/reading { drawn_joins, drawn_ring, tally }
 
 // The listed words across each join, found by searching the ring written out twice.
 fn words_by_join(ring: [u8]) -> List<List<Text>> {

@@ -1,6 +1,7 @@
 import test_tabs { BrowserTab, css, open_tab }
 import ./night { Night }
-import ./playing { copy_result, drawn_ring, hold_waves, lose, swap, tally }
+import ./testing/playing { copy_result, hold_waves, lose, swap }
+import ./testing/reading { drawn_ring, tally }
 
 with test_tabs
 

@@ -1,4 +1,4 @@
-import ./helpers { herd_of }
+import ./testing/letters { herd_of }
 
 fn hold(edit night: Night) {
   for swap in copy night.wave.answer { night.play(:swap(swap)) }

@@ -2,8 +2,9 @@ import json
 import test_tabs { BrowserTab, css, open_tab }
 import ./herd { Swap }
 import ./night { Night, Stage }
-import ./playing { copy_result, drawn_ring, hold_waves, lose, swap, tally }
 import ./search
+import ./testing/playing { copy_result, hold_waves, lose, swap }
+import ./testing/reading { drawn_ring, tally }
 
 with test_tabs
 

@@ -1,5 +1,6 @@
 import test_tabs { BrowserTab, css, open_blank_tab, open_tab, wait }
-import ./playing { drawn_joins, drawn_ring, middle, swap }
+import ./testing/playing { swap }
+import ./testing/reading { drawn_joins, drawn_ring, middle }
 
 with test_tabs
 

@@ -3,8 +3,9 @@ import test_tabs { css, open_blank_tab }
 import ./herd { Swap }
 import ./night { Night }
 import ./phrases
-import ./playing { drawn_ring, lose, tally }
 import ./wave { wall_of }
+import ./testing/playing { lose }
+import ./testing/reading { drawn_ring, tally }
 
 // The first version of the page saved these, during night 26 of First Frost.
 const planning: [u8] = embed "saves/planning.json"

@@ -1,5 +1,5 @@
 import random
-import ./helpers { herd_of }
+import ./testing/letters { herd_of }
 
 // One ring is unchanged, 66 have one swap, 440 turn three oxen and 1,485 trade two pairs.
 expect defenses(herd_of("STAREDGHMPLN AEEIOT"), 2).size == 1 + 66 + 440 + 1485

@@ -1,5 +1,5 @@
 import test_tabs { open_tab }
-import ./playing { swap }
+import ./testing/playing { swap }
 
 test "sound is off at first, the game plays with it on, and the choice is kept" with test_tabs {
   tab = open_tab("/")

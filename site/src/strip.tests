@@ -1,5 +1,5 @@
 import test_tabs { css, open_tab }
-import ./playing { drawn_ring }
+import ./testing/reading { drawn_ring }
 
 expect first_place([Pack { join: 11, wolves: 1 }, Pack { join: 1, wolves: 1 }]) == 7
 

@@ -1,5 +1,6 @@
 import test_tabs { BrowserTab, css, open_tab }
-import ./playing { copy_result, drawn_ring, look_at, read_journal, stand_with, swap, tally }
+import ./testing/playing { copy_result, look_at, read_journal, stand_with, swap }
+import ./testing/reading { drawn_ring, marked, tally }
 
 with test_tabs
 
@@ -79,11 +80,6 @@ test "the journal has just the swap that stood, and nothing is taken back after 
   tab.click("Back to the night")
   tab.click("Next wave")
   expect drawn_ring(tab) == "HEAGEDINOPES" and has_no_list(tab)
-}
-
-fn marked(tab: BrowserTab) -> List<Text> {
-  labels = List.filled_by(12, place => tab.name_of(css("#place-{place}")))
-  labels.filter_map(label => label.strip_suffix(", moved").map(it => "{it}"))
 }
 
 test "a hint's swap is taken back, which neither spends a hint nor gives one back" {

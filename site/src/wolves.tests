@@ -1,6 +1,6 @@
-import ./helpers { can_spell, herd_of }
 import ./herd { Ox }
 import ./words
+import ./testing/letters { can_spell, herd_of }
 
 test "wolves come to every wave, within its limits, and its answer holds them" {
   number = each(1..=12)

@@ -1,7 +1,7 @@
 import test_tabs { open_tab }
-import ./helpers { can_spell }
 import ./herd { Ox, ring_size }
-import ./playing { lose }
+import ./testing/letters { can_spell }
+import ./testing/playing { lose }
 
 test "the list is in order, so no word is in it twice" {
   expect listed.size > 5500

@@ -1,4 +1,5 @@
-import ./herd { Herd, Ox }
+// Herds and words that are written out as letters.
+import ../herd { Herd, Ox }
 
 // Makes a herd from the ring's letters, a space, and the letters of those who are resting.
 pub fn herd_of(letters: Str) -> Herd {

@@ -1,0 +1,38 @@
+// The page's screens, for the tests that ask the same of every one.
+import test_tabs { BrowserTab, open_tab }
+
+// One of each thing that the page can show: an address, and the buttons to press from there.
+pub fn screens() -> List<(Text, List<Text>)> {
+  link = "/#autumn-26-zz-17b5799f"
+  hinted: List<Text> = ["Hint (4)", "Show me (3)"]
+  broken: List<Text> = ["Stand firm", "Let them come"]
+  lost = broken + ["Next wave"] + broken + ["Next wave"] + broken
+  looking = broken + ["Journal", "Wave 1"]
+  [
+    ("/", []),
+    ("/", ["Rules"]),
+    ("/", ["Words"]),
+    ("/", ["New night"]),
+    ("/", ["Stand firm"]),
+    ("/", hinted),
+    ("/", hinted + ["Undo"]),
+    ("/", hinted + ["Stand firm", "Next wave", "Hint (2)"] + broken + ["Next wave"]),
+    ("/", broken),
+    ("/", broken + ["Journal"]),
+    ("/", looking),
+    ("/", looking + ["Try again"]),
+    ("/", looking + ["Try again", "Stand firm"]),
+    ("/", lost),
+    ("/", lost + ["Another night"]),
+    (link, []),
+    (link, ["New night"]),
+    (link, ["See how it went"]),
+    (link, ["See how it went", "Wave 1"]),
+  ]
+}
+
+pub fn open_screen(screen: (Text, List<Text>), browser: Str = "tab") -> BrowserTab {
+  tab = open_tab(screen.0, browser: browser)
+  for button in screen.1 { tab.press_in(button, "enter") }
+  tab
+}
