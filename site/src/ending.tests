@@ -1,8 +1,10 @@
-import json
 import sim
 import test_tabs { BrowserTab, becomes_true, css, open_tab, wait }
-import ./night { Night, Season }
+import ./night { Night }
+import ./testing/night_26 { lost_night, won_night }
+import ./testing/nights { play_on }
 import ./testing/playing { look_at, lose }
+import ./testing/saves { open_at, save_behind }
 
 // A browser that takes this long to refuse.
 type Refusing { after: Duration = 0s }
@@ -33,29 +35,9 @@ test "a result that the browser won't copy is shown, until the night is replayed
   expect tab.is_visible("Copy result") and not tab.is_visible(lines)
 }
 
-fn finished(season: Season, number: Int, is_held: Bool) -> Night {
-  var night = Night(season, number)
-  while not night.is_over() {
-    night.next_wave()
-    if is_held {
-      for swap in copy night.wave.answer { night.play(:swap(swap)) }
-    }
-
-    night.play(:charge)
-  }
-
-  night
-}
-
-fn open_at(night: Night) -> BrowserTab {
-  tab = open_tab("/")
-  tab.store(:local, "night", json.encode(night))
-  tab
-}
-
 test "whatever the browser answers, the result is either copied or shown" {
   set_time_limit(2m)
-  tab = open_at(finished(:autumn, 26, each(true, false)))
+  tab = open_at(each(won_night(), lost_night()))
   answer: Copier.write = each(:copied, :refused, :timed_out, :canceled, :malformed)
   Copier.write.answer_next(answer)
   tab.click("Copy result")
@@ -66,14 +48,14 @@ test "whatever the browser answers, the result is either copied or shown" {
 }
 
 test "a browser that never answers is given up on" with Copier = Refusing { after: 24h } {
-  tab = open_at(finished(:autumn, 26, false))
+  tab = open_at(lost_night())
   tab.click("Copy result")
   expect not tab.is_visible(message)
   expect becomes_true(10s, () => tab.is_visible(message)) and tab.is_visible(lines)
 }
 
 test "the lines stay through a dialog, and through a later copy that works" {
-  tab = open_at(finished(:autumn, 26, false))
+  tab = open_at(lost_night())
   tab.press_in("Copy result", "enter")
   expect tab.is_focused(lines)
   tab.click("Another night")
@@ -84,7 +66,7 @@ test "the lines stay through a dialog, and through a later copy that works" {
 }
 
 test "the lines go with a reload, a look back, or another tab's finished night" {
-  tab = open_at(finished(:autumn, 26, false))
+  tab = open_at(lost_night())
   tab.click("Copy result")
   expect tab.is_visible(lines)
   match each(0..3) {
@@ -93,7 +75,7 @@ test "the lines go with a reload, a look back, or another tab's finished night" 
       look_at(tab, 1)
       tab.click("Back to the night")
     }
-    else => tab.store(:local, "night", json.encode(finished(:autumn, 26, true)))
+    else => save_behind(tab, won_night())
   }
 
   expect tab.is_visible("Copy result") and not tab.is_visible(lines)
@@ -101,7 +83,7 @@ test "the lines go with a reload, a look back, or another tab's finished night" 
 
 test "a long night's lines come into view on a phone, and the message doesn't cover them" {
   set_time_limit(2m)
-  tab = open_at(finished(:polar, 7, true))
+  tab = open_at(play_on(Night(:polar, 7)))
   tab.resize(280, 568)
   tab.click("Copy result")
   wait(1s)
@@ -112,7 +94,7 @@ test "a long night's lines come into view on a phone, and the message doesn't co
 
 test "a refusal that comes after Replay leaves no lines for the next ending"
     with Copier = Refusing { after: 3s } {
-  tab = open_at(finished(:autumn, 26, false))
+  tab = open_at(lost_night())
   tab.click("Copy result")
   tab.click("Replay")
   expect becomes_true(10s, () => tab.is_visible(message))

@@ -1,7 +1,7 @@
-import json
-import test_tabs { BrowserTab, css, open_blank_tab, open_tab }
+import test_tabs { BrowserTab, css, open_tab }
 import ./testing/playing { copy_result, hold_waves, look_at, lose, read_journal, stand_with, swap }
 import ./testing/reading { drawn_ring, journal_rows, tally }
+import ./testing/saves { open_at, open_saved }
 
 with test_tabs
 
@@ -62,9 +62,7 @@ test "a lost night's link has its red squares" {
 
 // A tab that's in wave 2 of Deep Winter, with one swap standing.
 fn open_in_winter() -> BrowserTab {
-  tab = open_blank_tab()
-  tab.store(:local, "night", json.encode(Night(:winter, 7)))
-  tab.visit("/")
+  tab = open_at(Night(:winter, 7))
   _ = hold_waves(tab, Night(:winter, 7), 1)
   swap(tab, 0, 1)
   tab
@@ -138,11 +136,8 @@ test "a link that can't be read says so until the next move, and shows my night 
   expect not tab.is_visible(unreadable) and tab.address() == "/" and tab.is_visible("2 swaps left")
 }
 
-const before_journal: [u8] = embed "saves/before_journal.json"
-
 test "an older save's link offers the night, and has no result" {
-  sender = open_tab("/")
-  sender.store(:local, "night", before_journal.utf8_lossy())
+  sender = open_saved(saves.before_journal)
   for wave, ring in rings[2..] {
     if wave > 0 { sender.click("Next wave") }
     stand_with(sender, ring)

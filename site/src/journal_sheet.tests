@@ -1,6 +1,7 @@
 import test_tabs { css, open_tab }
 import ./testing/playing { look_at, lose, read_journal, stand_with }
 import ./testing/reading { drawn_ring, journal_rows }
+import ./testing/saves { open_saved }
 
 with test_tabs
 
@@ -29,12 +30,8 @@ test "a lost night is listed to its last wave, and a new night empties the journ
   expect read_journal(tab).is_empty()
 }
 
-const before_journal: [u8] = embed "saves/before_journal.json"
-
 test "an older save's waves are listed as not recorded, and later ones are recorded" {
-  tab = open_tab("/")
-  tab.store(:local, "night", before_journal.utf8_lossy())
-  tab.reload()
+  tab = open_saved(saves.before_journal)
   expect drawn_ring(tab) == "HEAPEDITONTM" and tab.count(css("p.warning")) == 0
   older: List<Text> = ["Wave 1 / held / 40 / Not recorded", "Wave 2 / held / 52 / Not recorded"]
   tab.click("Journal")

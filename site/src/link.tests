@@ -1,27 +1,16 @@
 import json
 import random
-
-// Plays each wave's answer, apart from the waves with these numbers, in which nothing is swapped.
-fn play_on(take night: Night, idle: [Int] = [], waves: Int = 12) -> Night {
-  for _ in 0..waves {
-    night.next_wave()
-    if not idle.has(night.wave_number()) {
-      for swap in copy night.wave.answer { night.play(:swap(swap)) }
-    }
-
-    night.play(:charge)
-  }
-
-  night
-}
+import ./testing/night_26 { lost_night, won_night }
+import ./testing/nights { play_on }
+import ./testing/saves
 
 // These have been sent to friends, so they have to go on opening.
 const won = "autumn-26-dhikzdhdjzagbkzbebkzgijk-ebfc535c"
 const lost = "autumn-26-zz-17b5799f"
 
 test "a link has the swaps of each wave, from which its score is worked out" {
-  expect write(play_on(Night(:autumn, 26))) == won
-  expect write(play_on(Night(:autumn, 26), idle: [1, 2, 3])) == lost
+  expect write(won_night()) == won
+  expect write(lost_night()) == lost
   expect read(won)?.played?.score() == 377 and read(lost)?.played?.score() == 42
   expect read("polar-99999-play") == Invitation { season: :polar, number: 99_999, played: none }
 }
@@ -93,21 +82,20 @@ test "swaps can't be replayed if they break a rule, or go on after the night has
   expect read_swaps("am") is none and read_swaps("abc") is none
 }
 
-const before_journal: [u8] = embed "saves/before_journal.json"
-const night_26: [u8] = embed "saves/night_26.json"
-
 test "an older save's link has a result only if its number gives the same night" {
-  expect write(play_on(json.decode<Night>(night_26))) == won
-  expect write(play_on(json.decode<Night>(before_journal))) == "autumn-26-play"
+  expect write(play_on(json.decode<Night>(saves.night_26))) == won
+  expect write(play_on(json.decode<Night>(saves.before_journal))) == "autumn-26-play"
 
   // A saved answer that isn't today's is no bar, since the journal searches for the best ring.
-  stale =
-    night_26.replace(`{"first":3,"second":7},{"first":8,"second":10}`, `{"first":9,"second":10}`)
+  stale = saves.night_26.replace(
+    `{"first":3,"second":7},{"first":8,"second":10}`,
+    `{"first":9,"second":10}`,
+  )
   expect write(play_on(json.decode<Night>(stale), idle: [1, 2, 3])) == lost
 
   // Every wave of these is recorded, but the first has another wolf or ring than its number deals.
-  moved_wolf = night_26.replace(`"join":7`, `"join":1`)
+  moved_wolf = saves.night_26.replace(`"join":7`, `"join":1`)
   expect write(play_on(json.decode<Night>(moved_wolf), idle: [1, 2, 3])) == "autumn-26-play"
-  renumbered = night_26.replace(`"number":26`, `"number":27`)
+  renumbered = saves.night_26.replace(`"number":26`, `"number":27`)
   expect write(play_on(json.decode<Night>(renumbered))) == "autumn-27-play"
 }

@@ -11,6 +11,7 @@ import ./words
 import ./testing/letters { spell }
 import ./testing/playing { look_at, read_journal, swap }
 import ./testing/reading { drawn_joins, drawn_ring, tally }
+import ./testing/saves { save_behind }
 
 // The listed words across each join, found by searching the ring written out twice.
 fn words_by_join(ring: [u8]) -> List<List<Text>> {
@@ -195,7 +196,7 @@ test "Take back agrees with the plain version, whatever follows the first swap" 
 
 // Shows this night on the page, and compares all that's drawn of its wave with a plain count.
 fn read_back(tab: BrowserTab, played: Night, plain: Plain) {
-  tab.store(:local, "night", json.encode(played))
+  save_behind(tab, played)
   (ring, packs) = (plain.ring(), played.wave.packs)
   across = words_by_join(ring)
   expect drawn_ring(tab) == ring
@@ -288,7 +289,7 @@ test "a long night's journal agrees with the plain version, here and through its
   expect rows.size == 12 and rows.any(row => row.contains("broke"))
   tab = open_tab("/")
   if each(true, false) {
-    tab.store(:local, "night", json.encode(played))
+    save_behind(tab, played)
   } else {
     tab.visit("/#{link.write(played)}")
     tab.click("See how it went")

@@ -1,9 +1,5 @@
 import ./testing/letters { herd_of }
-
-fn hold(edit night: Night) {
-  for swap in copy night.wave.answer { night.play(:swap(swap)) }
-  night.play(:charge)
-}
+import ./testing/nights { hold }
 
 test "a night that's played well reaches dawn with every calf" {
   season = each(Season.autumn, Season.winter, Season.polar)

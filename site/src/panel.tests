@@ -1,10 +1,11 @@
-import json
 import test_tabs { BrowserTab, css, open_tab }
 import ./herd { Swap }
 import ./night { Night, Stage }
 import ./search
+import ./testing/nights { after_charge }
 import ./testing/playing { copy_result, hold_waves, lose, swap }
 import ./testing/reading { drawn_ring, tally }
+import ./testing/saves { open_saved, save_behind }
 
 with test_tabs
 
@@ -35,12 +36,8 @@ test "a join that holds scores, and its oxen rest while the next in line step ou
   expect tab.is_visible("2 swaps left") and tally(tab)[0] == "2 of 5"
 }
 
-// The ring is IMARTOPGENSL, with one wolf between the G and the E.
-const night_92: [u8] = embed "saves/night_92.json"
-
 test "LENS turns a wolf back" {
-  tab = open_tab("/")
-  tab.store(:local, "night", night_92.utf8_lossy())
+  tab = open_saved(saves.night_92)
   swap(tab, 7, 11)
   expect drawn_ring(tab) == "IMARTOPLENSG"
   expect pack_rows(tab) == "L–E / 1 wolf against 1 word / LENS / Will hold"
@@ -134,17 +131,8 @@ test "if a join breaks in the last wave, dawn names the words that would have he
   expect tab.texts(css(".lesson")) == ["DOT, DOTH and THANES would have held."]
 }
 
-// The eighth wave of a night whose first seven all held, for 315 points.
-const three_packs: [u8] = embed "saves/three_packs.json"
-
-fn open_at_three_packs() -> BrowserTab {
-  tab = open_tab("/")
-  tab.store(:local, "night", three_packs.utf8_lossy())
-  tab
-}
-
 test "where two joins hold and one breaks, each is reported and paid for" {
-  tab = open_at_three_packs()
+  tab = open_saved(saves.three_packs)
   swap(tab, 1, 11)
   expect drawn_ring(tab) == "HENGMEADELAT"
   tab.click("Stand firm")
@@ -163,7 +151,7 @@ test "where two joins hold and one breaks, each is reported and paid for" {
 }
 
 test "a night that isn't finished sets no record" {
-  tab = open_at_three_packs()
+  tab = open_saved(saves.three_packs)
   tab.click("Hint (3)")
   tab.click("Show me (2)")
   tab.click("Stand firm")
@@ -181,12 +169,6 @@ fn ways_to_stand(night: Night) -> List<List<Swap>> {
   [night.wave.answer, weakest.swaps, []]
 }
 
-fn after_charge(take night: Night, swaps: [Swap]) -> Night {
-  for it in swaps { night.play(:swap(it)) }
-  night.play(:charge)
-  night
-}
-
 test "every charge has its lesson, once, however it goes and whatever comes next" {
   set_time_limit(2m)
   tab = open_tab("/")
@@ -196,7 +178,7 @@ test "every charge has its lesson, once, however it goes and whatever comes next
     while not night.is_over() {
       for swaps in ways_to_stand(night) {
         charged = after_charge(night, swaps)
-        tab.store(:local, "night", json.encode(charged))
+        save_behind(tab, charged)
         lesson = phrases.lesson(charged.wave)
         expect tab.texts(css(".turn p")).count(text => text.ends_with(lesson)) == 1
         seen.add(charged.stage())

@@ -1,21 +1,20 @@
 import json
-import test_tabs { css, open_blank_tab }
+import test_tabs { css }
 import ./herd { Swap }
 import ./night { Night }
 import ./phrases
 import ./wave { wall_of }
 import ./testing/playing { lose }
 import ./testing/reading { drawn_ring, tally }
+import ./testing/saves {
+  before_journal, charged, first_dawn, night_21, night_26, open_saved, planning,
+}
 
-// The first version of the page saved these, during night 26 of First Frost.
-const planning: [u8] = embed "saves/planning.json"
-const charged: [u8] = embed "saves/charged.json"
-const first_dawn: [u8] = embed "saves/dawn.json"
+// The first dawn's last ring spells DAL, which wasn't listed then. This is how it would be saved
+// now.
+const dawn: Text = first_dawn.replace(`"wall":22}]`, `"wall":24}]`)
 
-// Its last ring spells DAL, which wasn't listed then. This is that night as it would be saved now.
-const dawn: List<u8> = first_dawn.replace(`"wall":22}]`, `"wall":24}]`)
-
-fn summary(saved: [u8]) -> Text {
+fn summary(saved: Str) -> Text {
   night = json.decode<Night>(saved)
   "{night.stage().name}, wave {night.wave_number()}, {night.calves()} calves, {night.score()} points"
 }
@@ -27,9 +26,7 @@ test "nights that were saved by the first version still load, if they fit the li
 }
 
 test "the page goes on from a night that the first version saved" with test_tabs {
-  tab = open_blank_tab()
-  tab.store(:local, "night", charged.utf8_lossy())
-  tab.visit("/")
+  tab = open_saved(charged)
   expect tally(tab) == ["3 of 5", "1", "18", "110"] and drawn_ring(tab) == "HEAPEDITONTM"
   expect tab.count(css(".calf")) == 3 and tab.count(css(".calf.lost")) == 2
   expect tab.is_visible(
@@ -38,10 +35,9 @@ test "the page goes on from a night that the first version saved" with test_tabs
 }
 
 // Whether the save still loads once some of its text has been replaced.
-fn loads_with(saved: [u8], before: Str, after: Str) -> Bool {
-  text = saved.utf8_lossy()
-  if not text.contains(before) { panic("the save doesn't have {before}") }
-  json.try_decode<Night>(text.replace(before, after)) is not none
+fn loads_with(saved: Str, before: Str, after: Str) -> Bool {
+  if not saved.contains(before) { panic("the save doesn't have {before}") }
+  json.try_decode<Night>(saved.replace(before, after)) is not none
 }
 
 test "a saved night is refused if it has no wolves" {
@@ -91,22 +87,14 @@ test "a saved night is refused if it has more hints than it should" {
 }
 
 test "the page starts a new night in place of one that it refuses" with test_tabs {
-  tab = open_blank_tab()
-  tab.store(:local, "night", charged.utf8_lossy().replace(`"wall":18`, `"wall":19`))
-  tab.visit("/")
+  tab = open_saved(charged.replace(`"wall":18`, `"wall":19`))
   expect tally(tab) == ["1 of 5", "3", "14", "0"] and drawn_ring(tab) == "HEAGEDITEPAS"
 }
 
 // An answer goes stale like this when words are added to the list after the night was saved.
 test "a saved answer that isn't the best doesn't pass for the best" with test_tabs {
   best = `{"first":0,"second":8},{"first":7,"second":10}`
-  tab = open_blank_tab()
-  tab.store(
-    :local,
-    "night",
-    planning.utf8_lossy().replace(best, `{"first":0,"second":7},{"first":2,"second":10}`),
-  )
-  tab.visit("/")
+  tab = open_saved(planning.replace(best, `{"first":0,"second":7},{"first":2,"second":10}`))
   tab.click("Hint (4)")
   tab.click("Show me (3)")
   tab.click("Stand firm")
@@ -123,15 +111,13 @@ test "nor does it pass for the best in the lesson of a wave that broke" {
   expect phrases.lesson(wave) == "TROT, ROT and ROTA would have held."
 }
 
-const lost_night = "Your saved night couldn't be read, so this is a new one."
+const unreadable = "Your saved night couldn't be read, so this is a new one."
 
 test "the page says so when it can't read the saved night, until the next move" with test_tabs {
-  tab = open_blank_tab()
-  tab.store(:local, "night", charged.utf8_lossy().replace(`"wall":18`, `"wall":19`))
-  tab.visit("/")
-  expect tab.is_visible(lost_night)
+  tab = open_saved(charged.replace(`"wall":18`, `"wall":19`))
+  expect tab.is_visible(unreadable)
   tab.click("Hint (4)")
-  expect not tab.is_visible(lost_night)
+  expect not tab.is_visible(unreadable)
 }
 
 type Damage = intact | missing | cut_short | emptied | wrong_shape
@@ -148,37 +134,28 @@ fn damaged(saved: Str, damage: Damage) -> Text? {
 
 test "whatever was saved is either shown or said to be lost" with test_tabs {
   (to_night, to_scores) = (each(Damage.all), each(Damage.all))
-  tab = open_blank_tab()
-  tab.store(:local, "night", damaged(planning.utf8_lossy(), to_night))
-  tab.store(:local, "records", damaged(`{"best":{"polar":935}}`, to_scores))
-  tab.visit("/")
+  tab = open_saved(
+    damaged(planning, to_night),
+    records: damaged(`{"best":{"polar":935}}`, to_scores),
+  )
   expect (tally(tab)[3] == "136") == (to_night == :intact)
-  expect tab.is_visible(lost_night) == (to_night is not :intact | :missing)
+  expect tab.is_visible(unreadable) == (to_night is not :intact | :missing)
   tab.click("New night")
   expect tab.is_visible("Best 935") == (to_scores == :intact)
   expect tab.is_visible("Your best scores couldn't be read.")
     == (to_scores is not :intact | :missing)
 }
 
-// The page saved these in wave 1 of First Frost, when the list had 3,322 words.
-const night_21: [u8] = embed "saves/night_21.json"
-const night_26: [u8] = embed "saves/night_26.json"
-
 test "a night that still fits the list goes on, with its wolf where it was" with test_tabs {
-  tab = open_blank_tab()
-  tab.store(:local, "night", night_26.utf8_lossy())
-  tab.visit("/")
+  tab = open_saved(night_26)
   expect drawn_ring(tab) == "HEAGEDITEPAS" and tab.texts(css(".packs b")) == ["T–E"]
-  expect tab.count(css(".wolf")) == 1 and not tab.is_visible(lost_night)
+  expect tab.count(css(".wolf")) == 1 and not tab.is_visible(unreadable)
 }
 
 // In night 21 the wolf is at N–S, which LENS now spans, and nothing spans T–L.
 test "a night that no longer fits the list is given up, and the best score is kept" with test_tabs {
-  tab = open_blank_tab()
-  tab.store(:local, "night", each(night_21, first_dawn).utf8_lossy())
-  tab.store(:local, "records", `{"best":{"autumn":380}}`)
-  tab.visit("/")
-  expect tab.is_visible(lost_night)
+  tab = open_saved(each(night_21, first_dawn), records: `{"best":{"autumn":380}}`)
+  expect tab.is_visible(unreadable)
   expect tally(tab) == ["1 of 5", "3", "14", "0"] and drawn_ring(tab) == "HEAGEDITEPAS"
 
   // A lower score in the new night doesn't take its place either.
@@ -188,9 +165,6 @@ test "a night that no longer fits the list is given up, and the best score is ke
   tab.click("New night")
   expect tab.texts(css(".seasons .badge")) == ["Best 380"]
 }
-
-// The last page without a journal saved this in wave 3 of night 26, after two waves that held.
-const before_journal: [u8] = embed "saves/before_journal.json"
 
 fn recorded(night: Night) -> List<Int> {
   [0, 1, 2, 3, 4, 5, 6].filter(number => night.charged_wave(number) is not none)

@@ -2,6 +2,7 @@
 import test_tabs { BrowserTab, css }
 import ../herd { ring_size }
 import ../night { Night }
+import ./nights { hold }
 import ./reading { drawn_ring, journal_rows }
 
 pub fn swap(tab: BrowserTab, first: Int, second: Int) {
@@ -9,20 +10,12 @@ pub fn swap(tab: BrowserTab, first: Int, second: Int) {
   tab.click(css("#place-{second}"))
 }
 
-// Makes the same swaps on the page and in `night`, which tells the test what the answer is.
-pub fn play_answer(tab: BrowserTab, edit night: Night) {
-  for it in copy night.wave.answer {
-    swap(tab, it.first, it.second)
-    night.play(:swap(it))
-  }
-}
-
 // Holds this many waves, and returns the night as the page should then have it.
 pub fn hold_waves(tab: BrowserTab, take night: Night, count: Int) -> Night {
   for _ in 0..count {
-    play_answer(tab, edit night)
+    for it in night.wave.answer { swap(tab, it.first, it.second) }
     tab.click("Stand firm")
-    night.play(:charge)
+    hold(edit night)
     if night.is_over() { break }
     tab.click("Next wave")
     night.next_wave()
