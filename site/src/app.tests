@@ -1,4 +1,5 @@
 import test_tabs { css, open_tab }
+import ./testing/night_26 { won_link }
 import ./testing/reading { middle }
 import ./testing/screens { open_screen, screens }
 
@@ -61,7 +62,7 @@ test "on a phone the tally is on the first screen, with the ring" {
 }
 
 test "the card, the journal, a look and practice each fit a small phone" {
-  tab = open_tab("/#autumn-26-dhikzdhdjzagbkzbebkzgijk-ebfc535c")
+  tab = open_tab("/#{won_link}")
   tab.resize(320, 568)
   for (part, next) in [
     (".invitation", "See how it went"),

@@ -1,7 +1,7 @@
 import sim
 import test_tabs { BrowserTab, becomes_true, css, open_tab, wait }
 import ./night { Night }
-import ./testing/night_26 { lost_night, won_night }
+import ./testing/night_26 { lost_link, lost_night, won_night }
 import ./testing/nights { play_on }
 import ./testing/playing { look_at, lose }
 import ./testing/saves { open_at, save_behind }
@@ -28,7 +28,7 @@ test "a result that the browser won't copy is shown, until the night is replayed
   expect tab.is_visible(message) and tab.is_visible(lines)
   [title, score, address] = tab.value(lines).lines() else panic("there aren't three lines")
   expect title == "The Musk Ox Ring: First Frost, night 26" and score == "🟥🟥🟥 42 points"
-  expect address.starts_with("http") and address.ends_with("/#autumn-26-zz-17b5799f")
+  expect address.starts_with("http") and address.ends_with("/#{lost_link}")
   tab.click("Replay")
   expect not tab.is_visible(lines)
   lose(tab)

@@ -1,5 +1,6 @@
 import json
 import test_tabs { css, open_tab }
+import ./testing/night_26 { opening_ring, tea_ring }
 import ./testing/playing { swap }
 import ./testing/reading { drawn_ring, tally }
 
@@ -7,9 +8,9 @@ test "a reload keeps the night, and doesn't give a swap back" with test_tabs {
   tab = open_tab("/")
   swap(tab, 9, 10)
   tab.reload()
-  expect drawn_ring(tab) == "HEAGEDITEAPS" and tab.is_visible("1 swap left")
+  expect drawn_ring(tab) == tea_ring and tab.is_visible("1 swap left")
   tab.click("Undo")
-  expect drawn_ring(tab) == "HEAGEDITEPAS"
+  expect drawn_ring(tab) == opening_ring
 }
 
 test "a newcomer's first night opens with words that overlap, and a word that wraps" {

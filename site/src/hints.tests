@@ -1,5 +1,6 @@
 import test_tabs { BrowserTab, css, open_tab }
-import ./testing/playing { look_at, make, stand_with, swap }
+import ./testing/night_26 { best_rings, gapes_ring, tied_ring }
+import ./testing/playing { look_at, make, stand_with, stand_with_each, swap }
 import ./testing/reading { drawn_ring, tally }
 
 with test_tabs
@@ -18,11 +19,8 @@ fn open_at_best_ring() -> BrowserTab {
   tab.click("New night")
   tab.type("Night number", "59462")
   tab.click("Begin")
-  for ring in ["MENDSETETAHA", "MENDSLITEAHA"] {
-    stand_with(tab, ring)
-    tab.click("Next wave")
-  }
-
+  stand_with_each(tab, ["MENDSETETAHA", "MENDSLITEAHA"])
+  tab.click("Next wave")
   tab
 }
 
@@ -51,7 +49,7 @@ test "a ring that ties with the best takes no hint, and its swap still stands" {
 
 test "the best ring takes no hint, but a weaker one that holds does" {
   tab = open_tab("/")
-  make(tab, "HEATEDIGAPES")
+  make(tab, gapes_ring)
   tab.click("Hint (4)")
   expect tab.is_visible("Hint (4)") and is_told(tab) and tab.count(css(".hint")) == 0
   tab.click("Take back swap 1, Gudrun (G) and Tuuli (T)")
@@ -64,13 +62,13 @@ test "the best ring takes no hint, but a weaker one that holds does" {
 test "Show me is free while the best ring stands, and costs a hint once it doesn't" {
   tab = open_tab("/")
   tab.click("Hint (4)")
-  make(tab, "HEATEDIGAPES")
+  make(tab, gapes_ring)
   tab.click("Show me (3)")
   expect tab.is_visible("Show me (3)") and is_told(tab)
   tab.click("Undo")
   expect drawn_ring(tab) == "HEATEDIGEPAS"
   tab.click("Show me (3)")
-  expect drawn_ring(tab) == "HEATEDIGAPES" and not is_told(tab)
+  expect drawn_ring(tab) == gapes_ring and not is_told(tab)
   tab.click("Stand firm")
   tab.click("Next wave")
   expect tab.is_visible("Hint (2)")
@@ -111,16 +109,16 @@ test "with no hints left the button is disabled, even on the best ring" {
     for label in [hint, show_me, "Stand firm", "Next wave"] { tab.click(label) }
   }
 
-  make(tab, "ITAPEDHTONEM")
+  make(tab, best_rings[2])
   expect tab.is_disabled("Hint (0)") and not is_told(tab)
 }
 
 test "Show again puts its own ring in place of one that ties with it" {
   tab = open_tab("/")
-  stand_with(tab, "HEATEDIGAPES")
+  stand_with(tab, gapes_ring)
   for label in ["Next wave", "Hint (4)", "Show me (3)", "Undo", "Undo"] { tab.click(label) }
-  make(tab, "HEATEDOPINES")
+  make(tab, tied_ring)
   expect tally(tab)[2] == "32"
   tab.click("Show again")
-  expect drawn_ring(tab) == "HEAPEDITONES" and tally(tab)[2] == "32" and not is_told(tab)
+  expect drawn_ring(tab) == best_rings[1] and tally(tab)[2] == "32" and not is_told(tab)
 }

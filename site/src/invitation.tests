@@ -1,12 +1,14 @@
 import test_tabs { BrowserTab, css, open_tab }
-import ./testing/playing { copy_result, hold_waves, look_at, lose, read_journal, stand_with, swap }
+import ./testing/night_26 { best_rings, opening_ring, tea_ring, won_link }
+import ./testing/playing {
+  copy_result, hold_waves, look_at, lose, read_journal, stand_with, stand_with_each, swap,
+}
 import ./testing/reading { drawn_ring, journal_rows, tally }
 import ./testing/saves { open_at, open_saved }
 
 with test_tabs
 
-const rings = ["HEATEDIGAPES", "HEAPEDITONES", "ITAPEDHTONEM", "GLAPTDHTONER", "SLAPTDOTHANE"]
-const won = "/#autumn-26-dhikzdhdjzagbkzbebkzgijk-ebfc535c"
+const won = "/#{won_link}"
 const warning = "This gives up the night that you're playing."
 const unreadable = "That link couldn't be read."
 
@@ -21,11 +23,7 @@ fn all_saved(tab: BrowserTab) -> List<Text?> {
 test "a link gives a friend the squares, the score and every ring, and saves nothing" {
   set_time_limit(2m)
   sender = open_tab("/?from=somewhere")
-  for wave, ring in rings {
-    if wave > 0 { sender.click("Next wave") }
-    stand_with(sender, ring)
-  }
-
+  stand_with_each(sender, best_rings)
   (result, address) = copy_result(sender)
   expect result == "The Musk Ox Ring: First Frost, night 26\n🟩🟩🟩🟩🟩 377 points"
   expect address.starts_with("/#") and address.size <= 200
@@ -39,13 +37,13 @@ test "a link gives a friend the squares, the score and every ring, and saves not
   expect tab.texts(css("dialog td:nth-child(3)")) == ["40", "52", "44", "47", "44"]
   tab.click("Close")
   tab.click("See how it went")
-  for wave, ring in rings {
+  for wave, ring in best_rings {
     if wave == 0 { tab.click("Wave 1") } else { look_at(tab, wave + 1) }
     expect drawn_ring(tab) == ring and tab.is_visible("Looking back at a friend's wave {wave + 1}")
   }
 
   tab.click("Try again")
-  stand_with(tab, "SLAPTDOTHANE")
+  stand_with(tab, best_rings[4])
   expect tab.is_visible("Practice on a friend's wave 5") and tab.is_visible("The ring held!")
   tab.click("Back to the night")
   expect read_journal(tab).is_empty() and all_saved(tab) == [none, none]
@@ -82,11 +80,11 @@ test "Not now keeps my night, and Play this night replaces it, and neither card 
   tab.visit(won)
   tab.press_in("Play this night", "enter")
   expect tab.is_focused("H, Hilda") and tab.is_visible("Hint (4)")
-  expect drawn_ring(tab) == "HEAGEDITEPAS" and tally(tab) == ["1 of 5", "3", "14", "0"]
+  expect drawn_ring(tab) == opening_ring and tally(tab) == ["1 of 5", "3", "14", "0"]
   expect read_journal(tab).is_empty()
   swap(tab, 9, 10)
   tab.reload()
-  expect card(tab) == "" and drawn_ring(tab) == "HEAGEDITEAPS"
+  expect card(tab) == "" and drawn_ring(tab) == tea_ring
 }
 
 test "a friend's wave has its own season's calves, and leads back to the card" {
@@ -101,7 +99,7 @@ test "a friend's wave has its own season's calves, and leads back to the card" {
   other = open_tab("/")
   swap(other, 2, 3)
   other.click("Undo")
-  expect drawn_ring(tab) == "HEAPEDITONES"
+  expect drawn_ring(tab) == best_rings[1]
   if each(true, false) { tab.double_click("Back to the card") } else { tab.reload() }
   expect tab.is_visible("377 points") and all_saved(tab) == saved
 }
@@ -138,15 +136,11 @@ test "a link that can't be read says so until the next move, and shows my night 
 
 test "an older save's link offers the night, and has no result" {
   sender = open_saved(saves.before_journal)
-  for wave, ring in rings[2..] {
-    if wave > 0 { sender.click("Next wave") }
-    stand_with(sender, ring)
-  }
-
+  stand_with_each(sender, best_rings[2..])
   (result, address) = copy_result(sender)
   expect result.ends_with("🟩🟩🟩🟩🟩 377 points")
   tab = open_tab(address, browser: "friend")
   expect card(tab) == "First Frost · night 26 / Play this night / Not now"
   tab.click("Play this night")
-  expect drawn_ring(tab) == "HEAGEDITEPAS"
+  expect drawn_ring(tab) == opening_ring
 }

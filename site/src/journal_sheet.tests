@@ -1,4 +1,5 @@
 import test_tabs { css, open_tab }
+import ./testing/night_26 { best_rings, tea_ring }
 import ./testing/playing { look_at, lose, read_journal, stand_with }
 import ./testing/reading { drawn_ring, journal_rows }
 import ./testing/saves { open_saved }
@@ -11,7 +12,7 @@ test "the journal lists only the waves that have charged, and survives a reload"
   expect journal_rows(tab).is_empty()
   expect tab.is_visible("No wave has charged yet, so there's nothing to look back at.")
   tab.click("Close")
-  stand_with(tab, "HEAGEDITEAPS")
+  stand_with(tab, tea_ring)
   listed: List<Text> = ["Wave 1 / held / 22 / 12, best 30"]
   expect read_journal(tab) == listed
   tab.click("Next wave")
@@ -37,9 +38,9 @@ test "an older save's waves are listed as not recorded, and later ones are recor
   tab.click("Journal")
   expect journal_rows(tab) == older and tab.is_disabled("Wave 1") and tab.is_disabled("Wave 2")
   tab.click("Close")
-  stand_with(tab, "ITAPEDHTONEM")
+  stand_with(tab, best_rings[2])
   tab.click("Next wave")
   expect read_journal(tab) == older + ["Wave 3 / held / 44 / 24, best 24"]
   look_at(tab, 3)
-  expect drawn_ring(tab) == "ITAPEDHTONEM"
+  expect drawn_ring(tab) == best_rings[2]
 }

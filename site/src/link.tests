@@ -1,17 +1,13 @@
 import json
 import random
-import ./testing/night_26 { lost_night, won_night }
+import ./testing/night_26 { lost_link, lost_night, won_link, won_night }
 import ./testing/nights { play_on }
 import ./testing/saves
 
-// These have been sent to friends, so they have to go on opening.
-const won = "autumn-26-dhikzdhdjzagbkzbebkzgijk-ebfc535c"
-const lost = "autumn-26-zz-17b5799f"
-
 test "a link has the swaps of each wave, from which its score is worked out" {
-  expect write(won_night()) == won
-  expect write(lost_night()) == lost
-  expect read(won)?.played?.score() == 377 and read(lost)?.played?.score() == 42
+  expect write(won_night()) == won_link
+  expect write(lost_night()) == lost_link
+  expect read(won_link)?.played?.score() == 377 and read(lost_link)?.played?.score() == 42
   expect read("polar-99999-play") == Invitation { season: :polar, number: 99_999, played: none }
 }
 
@@ -40,21 +36,21 @@ test "hints leave no trace in a link" {
   var night = Night(:autumn, 26)
   night.play(:hint)
   night.play(:hint)
-  expect write(play_on(night)) == won
+  expect write(play_on(night)) == won_link
 }
 
 test "a link that's cut short anywhere can't be read" {
   set_time_limit(2m)
-  text = each(won, lost, "autumn-26-play")
+  text = each(won_link, lost_link, "autumn-26-play")
   for size in 0..text.size { expect read(text[..size]) is none }
 }
 
 test "a link with any one character changed can't be read" {
   set_time_limit(2m)
-  for at in 0..lost.size {
+  for at in 0..lost_link.size {
     for other in ["a", "z", "1", "-", "é", "ab"] {
-      text = "{lost[..at]}{other}{lost[at + 1..]}"
-      expect text == lost or read(text) is none
+      text = "{lost_link[..at]}{other}{lost_link[at + 1..]}"
+      expect text == lost_link or read(text) is none
     }
   }
 }
@@ -83,19 +79,19 @@ test "swaps can't be replayed if they break a rule, or go on after the night has
 }
 
 test "an older save's link has a result only if its number gives the same night" {
-  expect write(play_on(json.decode<Night>(saves.night_26))) == won
+  expect write(play_on(json.decode<Night>(saves.start_of_26))) == won_link
   expect write(play_on(json.decode<Night>(saves.before_journal))) == "autumn-26-play"
 
   // A saved answer that isn't today's is no bar, since the journal searches for the best ring.
-  stale = saves.night_26.replace(
+  stale = saves.start_of_26.replace(
     `{"first":3,"second":7},{"first":8,"second":10}`,
     `{"first":9,"second":10}`,
   )
-  expect write(play_on(json.decode<Night>(stale), idle: [1, 2, 3])) == lost
+  expect write(play_on(json.decode<Night>(stale), idle: [1, 2, 3])) == lost_link
 
   // Every wave of these is recorded, but the first has another wolf or ring than its number deals.
-  moved_wolf = saves.night_26.replace(`"join":7`, `"join":1`)
+  moved_wolf = saves.start_of_26.replace(`"join":7`, `"join":1`)
   expect write(play_on(json.decode<Night>(moved_wolf), idle: [1, 2, 3])) == "autumn-26-play"
-  renumbered = saves.night_26.replace(`"number":26`, `"number":27`)
+  renumbered = saves.start_of_26.replace(`"number":26`, `"number":27`)
   expect write(play_on(json.decode<Night>(renumbered))) == "autumn-27-play"
 }

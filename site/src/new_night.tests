@@ -1,5 +1,6 @@
 import test_tabs { BrowserTab, css, open_tab }
 import ./night { Night }
+import ./testing/night_26 { opening_ring }
 import ./testing/playing { copy_result, hold_waves, lose, swap }
 import ./testing/reading { drawn_ring, tally }
 
@@ -21,12 +22,12 @@ test "a bad number starts nothing, and a blank one starts some other night" {
   tab = open_tab("/")
   tab.click("New night")
   for typed in ["0", "100000", "ox", ""] {
-    expect drawn_ring(tab) == "HEAGEDITEPAS"
+    expect drawn_ring(tab) == opening_ring
     tab.type("Night number", typed)
     tab.click("Begin")
   }
 
-  expect drawn_ring(tab) != "HEAGEDITEPAS"
+  expect drawn_ring(tab) != opening_ring
 }
 
 test "a finished night can be shared, and its score is remembered" {

@@ -2,6 +2,7 @@ import test_tabs { BrowserTab, css, open_tab }
 import ./herd { Swap }
 import ./night { Night, Stage }
 import ./search
+import ./testing/night_26 { opening_ring, tea_ring }
 import ./testing/nights { after_charge }
 import ./testing/playing { copy_result, hold_waves, lose, swap }
 import ./testing/reading { drawn_ring, tally }
@@ -37,7 +38,7 @@ test "a join that holds scores, and its oxen rest while the next in line step ou
 }
 
 test "LENS turns a wolf back" {
-  tab = open_saved(saves.night_92)
+  tab = open_saved(saves.start_of_92)
   swap(tab, 7, 11)
   expect drawn_ring(tab) == "IMARTOPLENSG"
   expect pack_rows(tab) == "L–E / 1 wolf against 1 word / LENS / Will hold"
@@ -57,7 +58,7 @@ test "the player is asked before a join breaks, and it costs a calf" {
   expect tab.is_visible("GAP, GAPE and GAPES would have held.")
   expect tally(tab) == ["1 of 5", "2", "14", "14"] and tab.count(css(".calf.lost")) == 1
   tab.click("Next wave")
-  expect drawn_ring(tab) == "HEAGEDITEPAS"
+  expect drawn_ring(tab) == opening_ring
 }
 
 test "nothing can be moved or undone after the charge" {
@@ -66,7 +67,7 @@ test "nothing can be moved or undone after the charge" {
   tab.click("H, Hilda")
   tab.click("Stand firm")
   tab.press("ctrl+z")
-  expect drawn_ring(tab) == "HEAGEDITEAPS"
+  expect drawn_ring(tab) == tea_ring
   expect tab.is_disabled("H, Hilda") and tab.count(css(".ox.picked")) == 0
 }
 

@@ -1,15 +1,14 @@
 import test_tabs { BrowserTab, css, open_blank_tab, open_tab, wait }
+import ./testing/night_26 { opening_ring, tea_ring }
 import ./testing/playing { swap }
 import ./testing/reading { drawn_joins, drawn_ring, middle }
 
 with test_tabs
 
-const opening = "HEAGEDITEPAS"
-
 test "two clicks swap two oxen, and the wolf stays though other joins are now weaker" {
   tab = open_tab("/")
   swap(tab, 9, 10)
-  expect drawn_ring(tab) == "HEAGEDITEAPS"
+  expect drawn_ring(tab) == tea_ring
   expect drawn_joins(tab) == "1 0 2 2 2 1 1 1/1 1 0 0 1"
   expect tab.attribute(css(".wolf.held"), "data-join") == "7"
 }
@@ -46,7 +45,7 @@ test "the keyboard reaches an ox by the arrows or by its letter" {
 test "an ox that's dragged onto another swaps with it, and one dropped elsewhere goes back" {
   tab = open_tab("/")
   for target in [css("h1"), css("#place-3")] {
-    expect drawn_ring(tab) == opening
+    expect drawn_ring(tab) == opening_ring
     tab.point_at("H, Hilda", 40, 40)
     tab.pointer_down()
     tab.point_at(css("#places"), 300, 300)
@@ -64,11 +63,11 @@ test "Escape in the middle of a drag swaps nothing" {
   tab.pointer_down()
   tab.point_at("G, Gudrun", 40, 40)
   expect tab.count(css("#place-3.target")) == 1
-  expect drawn_ring(tab) == opening[1..] and tab.texts(css(".carried")) == ["H"]
+  expect drawn_ring(tab) == opening_ring[1..] and tab.texts(css(".carried")) == ["H"]
   expect tab.bounding_box(css(".carried")).overlaps(tab.bounding_box("G, Gudrun"))
   tab.press("escape")
   tab.pointer_up()
-  expect drawn_ring(tab) == opening
+  expect drawn_ring(tab) == opening_ring
 }
 
 test "a finger can tap or drag" {
@@ -90,7 +89,7 @@ test "a second click still swaps if the mouse slips a little" {
   tab.pointer_down()
   tab.point_at("A, Astrid", 46, 40)
   tab.pointer_up()
-  expect drawn_ring(tab) == "HEAGEDITEAPS" and tab.count(css(".ox.picked")) == 0
+  expect drawn_ring(tab) == tea_ring and tab.count(css(".ox.picked")) == 0
 }
 
 type Pointer = mouse | finger
@@ -164,7 +163,7 @@ test "a scroll that takes the pointer far from every ox leaves the ring as it wa
   tab = drag_and_scroll(300.0)
   expect tab.count(css("#places .target")) == 0
   tab.pointer_up()
-  expect drawn_ring(tab) == opening
+  expect drawn_ring(tab) == opening_ring
 }
 
 // The ways that the ring can move under a pointer that's still.

@@ -4,10 +4,11 @@ import ./herd { Swap }
 import ./night { Night }
 import ./phrases
 import ./wave { wall_of }
+import ./testing/night_26 { opening_ring }
 import ./testing/playing { lose }
 import ./testing/reading { drawn_ring, tally }
 import ./testing/saves {
-  before_journal, charged, first_dawn, night_21, night_26, open_saved, planning,
+  before_journal, charged, first_dawn, open_saved, planning, start_of_21, start_of_26,
 }
 
 // The first dawn's last ring spells DAL, which wasn't listed then. This is how it would be saved
@@ -88,7 +89,7 @@ test "a saved night is refused if it has more hints than it should" {
 
 test "the page starts a new night in place of one that it refuses" with test_tabs {
   tab = open_saved(charged.replace(`"wall":18`, `"wall":19`))
-  expect tally(tab) == ["1 of 5", "3", "14", "0"] and drawn_ring(tab) == "HEAGEDITEPAS"
+  expect tally(tab) == ["1 of 5", "3", "14", "0"] and drawn_ring(tab) == opening_ring
 }
 
 // An answer goes stale like this when words are added to the list after the night was saved.
@@ -147,16 +148,16 @@ test "whatever was saved is either shown or said to be lost" with test_tabs {
 }
 
 test "a night that still fits the list goes on, with its wolf where it was" with test_tabs {
-  tab = open_saved(night_26)
-  expect drawn_ring(tab) == "HEAGEDITEPAS" and tab.texts(css(".packs b")) == ["T–E"]
+  tab = open_saved(start_of_26)
+  expect drawn_ring(tab) == opening_ring and tab.texts(css(".packs b")) == ["T–E"]
   expect tab.count(css(".wolf")) == 1 and not tab.is_visible(unreadable)
 }
 
 // In night 21 the wolf is at N–S, which LENS now spans, and nothing spans T–L.
 test "a night that no longer fits the list is given up, and the best score is kept" with test_tabs {
-  tab = open_saved(each(night_21, first_dawn), records: `{"best":{"autumn":380}}`)
+  tab = open_saved(each(start_of_21, first_dawn), records: `{"best":{"autumn":380}}`)
   expect tab.is_visible(unreadable)
-  expect tally(tab) == ["1 of 5", "3", "14", "0"] and drawn_ring(tab) == "HEAGEDITEPAS"
+  expect tally(tab) == ["1 of 5", "3", "14", "0"] and drawn_ring(tab) == opening_ring
 
   // A lower score in the new night doesn't take its place either.
   lose(tab)

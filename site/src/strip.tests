@@ -1,4 +1,5 @@
 import test_tabs { css, open_tab }
+import ./testing/night_26 { tea_ring }
 import ./testing/reading { drawn_ring }
 
 expect first_place([Pack { join: 11, wolves: 1 }, Pack { join: 1, wolves: 1 }]) == 7
@@ -10,5 +11,5 @@ test "the strip has the wolf in the middle, lists the words, and swaps oxen too"
   tab.click(css("#place-10"))
   expect tab.texts(css(".strip > *")).join("") == "AGEDIT1EAPSHE"
   expect tab.texts(css(".strip + ul li")) == ["AGE", "AGED", "EDIT", "TEA", "SHE"]
-  expect drawn_ring(tab) == "HEAGEDITEAPS" and tab.count(css(".threat.held")) == 1
+  expect drawn_ring(tab) == tea_ring and tab.count(css(".threat.held")) == 1
 }

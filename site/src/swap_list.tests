@@ -1,5 +1,6 @@
 import test_tabs { BrowserTab, css, open_tab }
-import ./testing/playing { copy_result, look_at, read_journal, stand_with, swap }
+import ./testing/night_26 { best_rings, gapes_ring, opening_ring, tea_ring }
+import ./testing/playing { copy_result, look_at, read_journal, stand_with, stand_with_each, swap }
 import ./testing/reading { drawn_ring, marked, tally }
 
 with test_tabs
@@ -18,7 +19,7 @@ fn has_no_list(tab: BrowserTab) -> Bool {
 
 fn make_both_swaps(tab: BrowserTab) {
   for ox in ["G, Gudrun", "T, Tuuli", "E, Ebba", "A, Astrid"] { tab.click(ox) }
-  expect drawn_ring(tab) == "HEATEDIGAPES" and listed(tab) == [gudrun_and_tuuli, ebba_and_astrid]
+  expect drawn_ring(tab) == gapes_ring and listed(tab) == [gudrun_and_tuuli, ebba_and_astrid]
 }
 
 // A tab in which only Ebba and Astrid are still swapped.
@@ -48,7 +49,7 @@ test "taking back the second swap is the same as Undo, and the list goes with th
   expect tab.texts(css(".packs :is(b, em)")) == ["G–E", "Will break"]
   expect listed(tab) == [gudrun_and_tuuli]
   tab.click(button_in(1))
-  expect drawn_ring(tab) == "HEAGEDITEPAS" and tab.is_visible("2 swaps left") and has_no_list(tab)
+  expect drawn_ring(tab) == opening_ring and tab.is_visible("2 swaps left") and has_no_list(tab)
 }
 
 test "a swap that's taken back can be spent again, and Undo takes the last that stands" {
@@ -58,7 +59,7 @@ test "a swap that's taken back can be spent again, and Undo takes the last that 
   swap(tab, 2, 3)
   expect tab.is_visible("Both swaps are used. Undo one to try another.")
   is_by_keys = each(false, true)
-  for ring in ["HEAGEDITAPES", "HEAGEDITEPAS"] {
+  for ring in ["HEAGEDITAPES", opening_ring] {
     if is_by_keys { tab.press("ctrl+z") } else { tab.click("Undo") }
     expect drawn_ring(tab) == ring
   }
@@ -86,11 +87,11 @@ test "a hint's swap is taken back, which neither spends a hint nor gives one bac
   tab = open_tab("/")
   tab.click("Hint (4)")
   tab.click("Show me (3)")
-  expect drawn_ring(tab) == "HEATEDIGAPES" and listed(tab) == [gudrun_and_tuuli, ebba_and_astrid]
+  expect drawn_ring(tab) == gapes_ring and listed(tab) == [gudrun_and_tuuli, ebba_and_astrid]
   tab.click(button_in(1))
   expect drawn_ring(tab) == "HEAGEDITAPES"
   tab.click("Show again")
-  expect drawn_ring(tab) == "HEATEDIGAPES"
+  expect drawn_ring(tab) == gapes_ring
   tab.click("Stand firm")
   tab.click("Next wave")
   expect tab.is_visible("Hint (2)")
@@ -125,12 +126,7 @@ test "a swap of two oxen with one letter is taken back, and the link doesn't hav
   tab.click(button_in(1))
   expect drawn_ring(tab) == "HEATEDIGEPAS" and tab.is_visible("1 swap left")
   expect tab.name_of(css("#place-1")) == "E, Einar"
-  stand_with(tab, "HEATEDIGAPES")
-  for ring in ["HEAPEDITONES", "ITAPEDHTONEM", "GLAPTDHTONER", "SLAPTDOTHANE"] {
-    tab.click("Next wave")
-    stand_with(tab, ring)
-  }
-
+  stand_with_each(tab, best_rings)
   friend = open_tab(copy_result(tab).1, browser: "friend")
   expect friend.is_visible("377 points")
   friend.click("See how it went")
@@ -149,7 +145,7 @@ test "the first swap waits, and says why, while the second has moved one of its 
   tab.click(button_in(2))
   expect drawn_ring(tab) == "EHAGEDITEPAS" and tab.count(css(".made small")) == 0
   tab.click(button_in(1))
-  expect drawn_ring(tab) == "HEAGEDITEPAS"
+  expect drawn_ring(tab) == opening_ring
 }
 
 test "a double click takes back one swap, and puts back an ox that was picked" {
@@ -159,7 +155,7 @@ test "a double click takes back one swap, and puts back an ox that was picked" {
   expect listed(tab) == [ebba_and_astrid]
   tab.click("H, Hilda")
   tab.click(button_in(1))
-  expect drawn_ring(tab) == "HEAGEDITEPAS" and tab.count(css(".ox.picked")) == 0
+  expect drawn_ring(tab) == opening_ring and tab.count(css(".ox.picked")) == 0
 }
 
 test "two tabs share one list" {
@@ -175,7 +171,7 @@ test "two tabs share one list" {
 fn open_to_plan(is_practice: Bool) -> BrowserTab {
   tab = open_tab("/")
   if is_practice {
-    stand_with(tab, "HEAGEDITEAPS")
+    stand_with(tab, tea_ring)
     look_at(tab, 1)
     tab.click("Try again")
   }
@@ -195,7 +191,7 @@ test "the keyboard takes back each swap, by a button that names it, and keeps it
   tab.press("enter")
   expect tab.is_focused("Take back swap 1, {other}")
   tab.press("space")
-  expect drawn_ring(tab) == "HEAGEDITEPAS" and tab.is_focused(css("#moves"))
+  expect drawn_ring(tab) == opening_ring and tab.is_focused(css("#moves"))
 }
 
 test "the focus stays with the moves when the keys for Undo remove its button" {

@@ -33,12 +33,20 @@ pub fn lose(tab: BrowserTab) {
   }
 }
 
-// Makes this ring by the fewest swaps, and stands firm.
 pub fn stand_with(tab: BrowserTab, ring: Str) {
   make(tab, ring)
   tab.click("Stand firm")
 }
 
+// Stands firm with each ring in turn, a wave apiece, and stops at the last one's charge.
+pub fn stand_with_each(tab: BrowserTab, rings: [Str]) {
+  for at, ring in rings {
+    if at > 0 { tab.click("Next wave") }
+    stand_with(tab, ring)
+  }
+}
+
+// Makes this ring by the fewest swaps.
 pub fn make(tab: BrowserTab, ring: Str) {
   var letters = drawn_ring(tab).into_bytes()
   for place in 0..ring_size {

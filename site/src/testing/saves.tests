@@ -9,11 +9,11 @@ pub const charged: Str = embed "old_saves/charged.json"
 pub const first_dawn: Str = embed "old_saves/dawn.json"
 
 // The page saved these in wave 1 of First Frost, when the list had 3,322 words.
-pub const night_21: Str = embed "old_saves/night_21.json"
-pub const night_26: Str = embed "old_saves/night_26.json"
+pub const start_of_21: Str = embed "old_saves/night_21.json"
+pub const start_of_26: Str = embed "old_saves/night_26.json"
 
 // The ring is IMARTOPGENSL, with one wolf between the G and the E.
-pub const night_92: Str = embed "old_saves/night_92.json"
+pub const start_of_92: Str = embed "old_saves/night_92.json"
 
 // The last page without a journal saved this in wave 3 of night 26, after two waves that held.
 pub const before_journal: Str = embed "old_saves/before_journal.json"

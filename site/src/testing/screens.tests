@@ -1,9 +1,10 @@
 // The page's screens, for the tests that ask the same of every one.
 import test_tabs { BrowserTab, open_tab }
+import ./night_26 { lost_link }
 
 // One of each thing that the page can show: an address, and the buttons to press from there.
 pub fn screens() -> List<(Text, List<Text>)> {
-  link = "/#autumn-26-zz-17b5799f"
+  link = "/#{lost_link}"
   hinted: List<Text> = ["Hint (4)", "Show me (3)"]
   broken: List<Text> = ["Stand firm", "Let them come"]
   lost = broken + ["Next wave"] + broken + ["Next wave"] + broken
