@@ -41,15 +41,6 @@ test "the next ox to step out is at the left of the line" {
   expect middle(tab, ".ox[data-index='12']").x < middle(tab, ".ox[data-index='13']").x
 }
 
-test "the page fits a small phone" {
-  tab = open_tab("/")
-  tab.resize(320, 640)
-  for part in ["header", ".field", ".side", ".strip", ".turn"] {
-    box = tab.bounding_box(css(part))
-    expect box.x >= 0.0 and box.x + box.width <= 320.0
-  }
-}
-
 test "on a phone the tally is on the first screen, with the ring" {
   (width, height) = each((320, 568), (390, 664))
   tab = open_tab("/")
@@ -61,31 +52,24 @@ test "on a phone the tally is on the first screen, with the ring" {
   }
 }
 
-test "the card, the journal, a look and practice each fit a small phone" {
-  tab = open_tab("/#{won_link}")
-  tab.resize(320, 568)
-  for (part, next) in [
-    (".invitation", "See how it went"),
-    ("dialog table", "Wave 5"),
-    ("[role=tablist]", "Try again"),
-    (".turn", "Stand firm"),
-    (".banner", "Back to the night"),
-  ] {
-    box = tab.bounding_box(css(part))
-    expect box.x >= 0.0 and box.x + box.width <= 320.0 and not tab.overflows_horizontally(css(part))
-    tab.click(next)
-  }
+// A night of five waves has a longer card and journal than any in `screens`.
+fn fuller_screens() -> List<(Text, List<Text>)> {
+  presses: List<Text> = ["See how it went", "Wave 5", "Try again", "Stand firm"]
+  List.filled_by(presses.size + 1, count => ("/#{won_link}", presses[..count]))
 }
+
+const parts = [
+  "html", "header", ".field", ".side", ".card", ".strip", ".row", "button", "dialog",
+  "dialog table", ".data-table", "[role=tablist]",
+]
 
 test "down to 280 pixels wide, no screen has a control or a row that's cut off" {
   set_time_limit(2m)
-  tab = open_screen(each(screens()))
+  tab = open_screen(each(screens() + fuller_screens()))
   var cut_off = List<Text>()
-  for width in [390, 320, 300, 280] {
-    tab.resize(width, 653)
-    for part in [
-      "html", "header", ".card", "dialog", ".data-table", "[role=tablist]", ".row", "button",
-    ] {
+  for (width, height) in [(390, 653), (320, 653), (320, 568), (300, 653), (280, 653)] {
+    tab.resize(width, height)
+    for part in parts {
       if tab.count(css(part)) == 0 { continue }
       is_outside =
         tab.bounding_boxes(css(part)).any(it => it.x < 0.0 or it.x + it.width > F64(width))

@@ -1,8 +1,6 @@
 import test_tabs { BrowserTab, css, open_tab }
 import ./testing/night_26 { best_rings, opening_ring, tea_ring, won_link }
-import ./testing/playing {
-  copy_result, hold_waves, look_at, lose, read_journal, stand_with, stand_with_each, swap,
-}
+import ./testing/playing { copy_result, hold_waves, look_at, lose, read_journal, stand_with, stand_with_each, swap }
 import ./testing/reading { drawn_ring, journal_rows, tally }
 import ./testing/saves { open_at, open_saved }
 
