@@ -1,5 +1,7 @@
 import test_tabs { css, open_tab }
-import ./testing/playing { lose }
+import ./testing/night_26 { gapes_ring }
+import ./testing/playing { look_at, lose, stand_with }
+import ./testing/reading { drawn_ring }
 import ./testing/screens { open_screen, screens }
 
 with test_tabs
@@ -16,6 +18,26 @@ test "after Replay, and after Another night, the ox at the top has the focus and
   tab.press_in(each("Begin", "Night number"), "enter")
   expect tab.is_focused("M, Malik") and tab.is_focused(css("#place-0"))
   expect tab.count(css(".ox.picked")) == 0
+}
+
+test "after Next wave, the ox at the top has the focus" {
+  tab = open_tab("/")
+  stand_with(tab, gapes_ring)
+  tab.press_in("Next wave", "enter")
+  expect drawn_ring(tab) == "HEATEDINOPES" and tab.is_focused("H, Hilda")
+}
+
+test "practice begins at the ox at the top, and ends at the heading of the wave as it was played" {
+  tab = open_tab("/")
+  stand_with(tab, gapes_ring)
+  look_at(tab, 1)
+  tab.click("Best ring")
+  expect tab.texts(css(".packs :is(b, em)")) == ["G–A", "Would hold"]
+  tab.press_in("Try again", "enter")
+  expect tab.is_focused("H, Hilda")
+  tab.press_in("Stop practising", "enter")
+  expect tab.texts(css("[role=tab][aria-selected=true]")) == ["As played"]
+  expect tab.is_focused(css("h2", text: "Looking back at wave 1"))
 }
 
 test "after New night, the focus goes back to that button" {

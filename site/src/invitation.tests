@@ -1,6 +1,8 @@
 import test_tabs { BrowserTab, css, open_tab }
 import ./testing/night_26 { best_rings, opening_ring, tea_ring, won_link }
-import ./testing/playing { copy_result, hold_waves, look_at, lose, read_journal, stand_with, stand_with_each, swap }
+import ./testing/playing {
+  copy_result, hold_waves, look_at, lose, read_journal, stand_with, stand_with_each, swap,
+}
 import ./testing/reading { drawn_ring, journal_rows, tally }
 import ./testing/saves { open_at, open_saved }
 
@@ -54,6 +56,15 @@ test "a lost night's link has its red squares" {
   lose(sender)
   tab = open_tab(copy_result(sender).1, browser: "friend")
   expect card(tab).starts_with("First Frost · night 26 / 🟥🟥🟥 / 42 points / ")
+}
+
+test "a card names its squares for a screen reader, and its journal has each wall" {
+  tab = open_tab("/#autumn-26-dhikzdjhjzz-042e6068")
+  expect card(tab).starts_with("First Frost · night 26 / 🟩🟩🟥🟥 / 128 points / ")
+  expect tab.name_of(css(".squares")) == "held, held, broke, broke"
+  tab.click("See how it went")
+  expect tab.texts(css("dialog td:nth-child(4)"))
+    == ["30, best 30", "32, best 32", "18, best 24", "18, best 22"]
 }
 
 // A tab that's in wave 2 of Deep Winter, with one swap standing.

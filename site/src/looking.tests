@@ -1,6 +1,6 @@
 import test_tabs { BrowserTab, css, open_tab }
 import ./testing/night_26 { best_rings, gapes_ring, opening_ring, tea_ring, tied_ring }
-import ./testing/playing { look_at, lose, make, read_journal, stand_with, swap }
+import ./testing/playing { look_at, lose, make, read_journal, stand_with, stand_with_each, swap }
 import ./testing/reading { drawn_joins, drawn_ring, marked, tally }
 
 with test_tabs
@@ -88,6 +88,18 @@ test "a wave is drawn with the calves that it began with" {
     expect tab.count(css(".calf.lost")) == wave - 1 and tab.is_visible("Broke")
     expect tab.is_visible("A wall of 14. No swaps.")
   }
+}
+
+test "the last wave is looked back at with its wolves, and the dawn comes back with the night" {
+  set_time_limit(2m)
+  tab = open_tab("/")
+  stand_with_each(tab, best_rings)
+  look_at(tab, 5)
+  expect tab.texts(css(".stamp")) == ["LOOKING BACK"]
+  expect tab.count(css(".wolf")) == 2 and tab.count(css("svg.dawn")) == 0
+  tab.click("Back to the night")
+  expect tab.count(css("svg.dawn")) == 1 and tab.count(css(".stamp")) == 0
+  expect tab.is_visible("Dawn, and the wolves are gone") and tab.is_visible("377 points")
 }
 
 test "another tab's move leaves the look alone, and a new night in either tab ends it" {

@@ -2,11 +2,12 @@ import test_tabs { BrowserTab, css, open_tab }
 import ./herd { Swap }
 import ./night { Night, Stage }
 import ./search
-import ./testing/night_26 { opening_ring, tea_ring }
+import ./testing/night_26 { best_rings, gapes_ring, opening_ring, tea_ring }
 import ./testing/nights { after_charge }
-import ./testing/playing { copy_result, hold_waves, lose, swap }
+import ./testing/playing { copy_result, hold_waves, lose, stand_with_each, swap }
 import ./testing/reading { drawn_ring, tally }
 import ./testing/saves { open_saved, save_behind }
+import ./testing/screens { open_to_plan }
 
 with test_tabs
 
@@ -35,6 +36,24 @@ test "a join that holds scores, and its oxen rest while the next in line step ou
   expect drawn_ring(tab) == "HEAGEDINOAPS"
   expect tab.texts(css(".ox.resting")).join("") == "ELMRTT"
   expect tab.is_visible("2 swaps left") and tally(tab)[0] == "2 of 5"
+}
+
+fn advice(tab: BrowserTab) -> List<Text> { tab.texts(css(".turn h2 + p")) }
+
+test "the advice follows the moves, and is the same in practice" {
+  tab = open_to_plan(each(false, true))
+  expect advice(tab)
+    == ["Guard the calves! Pick two oxen to swap. One clockwise word across a join stops one wolf."]
+  tab.click("P, Pipaluk")
+  expect advice(tab)
+    == ["Now pick the ox to trade places with Pipaluk, or pick Pipaluk again to change your mind."]
+  tab.click("A, Astrid")
+  expect advice(tab)
+    == ["The ring will hold. Stand firm, or look for more words: a stronger wall scores more."]
+  for ox in ["T, Tuuli", "G, Gudrun"] { tab.click(ox) }
+  expect drawn_ring(tab) == "HEATEDIGEAPS" and tab.texts(css(".turn h2")) == ["0 swaps left"]
+  expect advice(tab)
+    == ["The wolves would still get through. Undo a swap, and try for other words."]
 }
 
 test "LENS turns a wolf back" {
@@ -76,6 +95,34 @@ test "a double click doesn't skip the report" {
   swap(tab, 9, 10)
   tab.double_click("Stand firm")
   expect tab.is_visible("The ring held!") and tally(tab)[3] == "22"
+}
+
+test "a double click spends one hint, and goes on by one wave" {
+  tab = open_tab("/")
+  tab.double_click("Hint (4)")
+  expect tab.is_visible("From the ring as this wave found it, try for GAP, GAPE and GAPES.")
+  expect drawn_ring(tab) == opening_ring
+  tab.double_click("Show me (3)")
+  expect drawn_ring(tab) == gapes_ring
+  tab.click("Stand firm")
+  tab.double_click("Next wave")
+  expect tally(tab)[0] == "2 of 5" and tab.is_visible("2 swaps left") and tab.is_visible("Hint (2)")
+  expect tab.count(css("dialog")) == 0
+}
+
+test "a night that holds two waves and then breaks has each in its ending" {
+  set_time_limit(2m)
+  tab = open_tab("/")
+  stand_with_each(tab, best_rings[..2])
+  tab.click("Next wave")
+  tab.click("Stand firm")
+  expect tab.is_visible("2 joins will break") and tab.is_visible("Each broken join costs a calf.")
+  for label in ["Let them come", "Next wave", "Stand firm", "Let them come"] { tab.click(label) }
+  expect advice(tab) == ["The last one bolted in wave 4. NTH and THE would have held."]
+  expect tab.texts(css(".turn li :is(b, small)")).join(" ")
+    == "+40 held +52 held +18 broke +18 broke"
+  expect tab.is_focused("Another night")
+  expect copy_result(tab).0.lines()[1] == "🟩🟩🟥🟥 128 points"
 }
 
 test "the night is lost with the last calf, and can be replayed" {

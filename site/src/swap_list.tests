@@ -1,7 +1,8 @@
 import test_tabs { BrowserTab, css, open_tab }
-import ./testing/night_26 { best_rings, gapes_ring, opening_ring, tea_ring }
-import ./testing/playing { copy_result, look_at, read_journal, stand_with, stand_with_each, swap }
+import ./testing/night_26 { best_rings, gapes_ring, opening_ring }
+import ./testing/playing { copy_result, look_at, read_journal, stand_with_each, swap }
 import ./testing/reading { drawn_ring, marked, tally }
+import ./testing/screens { open_to_plan }
 
 with test_tabs
 
@@ -166,17 +167,6 @@ test "two tabs share one list" {
   expect listed(other) == [ebba_and_astrid, hilda_and_einar]
   tab.click(button_in(1))
   expect drawn_ring(other) == "EHAGEDITEPAS" and listed(other) == [hilda_and_einar]
-}
-
-fn open_to_plan(is_practice: Bool) -> BrowserTab {
-  tab = open_tab("/")
-  if is_practice {
-    stand_with(tab, tea_ring)
-    look_at(tab, 1)
-    tab.click("Try again")
-  }
-
-  tab
 }
 
 test "the keyboard takes back each swap, by a button that names it, and keeps its place" {

@@ -19,3 +19,11 @@ test "SAME counts, and TLS doesn't" with test_tabs {
   tab.type("Letters", "TLS")
   expect tab.texts(css("dialog [role=status]")) == ["TLS isn't listed. 0 words with TLS."]
 }
+
+test "the finder counts all the words, though it lists only the shortest" with test_tabs {
+  tab = open_tab("/")
+  tab.click("Words")
+  expect tab.is_visible("5,550 words, of which these are the shortest 300.")
+  tab.type("Letters", "te")
+  expect tab.is_visible("975 words with TE, of which these are the shortest 300.")
+}
