@@ -104,6 +104,21 @@ pub fn Herd.swap(edit self, swap: Swap) {
   @oxen.swap(swap.first, swap.second)
 }
 
+pub spec fn is_named(at: Int, swaps: [Swap]) -> Bool {
+  swaps.any(swap => swap.first == at or swap.second == at)
+}
+
+pub fn after_swaps(opening: Herd, swaps: [Swap]) -> Herd {
+  claim result.oxen == rearranged(opening.oxen, swaps)
+
+  // An ox that no swap names stays where it is.
+  claim every at in 0..herd_size { is_named(at, swaps) or result.oxen[at] == opening.oxen[at] }
+
+  var moved = copy opening
+  for swap in swaps { moved.swap(swap) }
+  moved
+}
+
 // The ox at this place goes to the back of the line inside, and the one at its front steps out.
 pub fn Herd.relieve(edit self, place: Place) {
   claim @oxen[place] == old @oxen[ring_size] and @oxen[herd_size - 1] == old @oxen[place]

@@ -1,7 +1,9 @@
 // What the journal says of a night's waves, and how one of them is looked back at or practised.
 import fields
+import ./fairness { is_best, would_hold }
+import ./measure { wall_of }
 import ./night { Move, Night }
-import ./wave { Wave, is_best, is_same_attack, wall_of, would_hold }
+import ./wave { Wave, is_same_attack }
 
 // `best_wall` is none if the wave wasn't recorded.
 pub data Entry { number: Int, has_held: Bool, points: Int, wall: Int, best_wall: Int? }

@@ -1,9 +1,9 @@
 // What follows the # in a link to a night. That's its season and number, and then either its swaps
 // and a checksum, as in autumn-26-zz-17b5799f, or just an offer, as in autumn-26-play.
 import crc
-import ./herd { Place, Swap }
+import ./herd { Place, Swap, after_swaps }
 import ./night { Night, NightNumber, Report, Season }
-import ./wave { Memory, after_swaps }
+import ./wave { Memory }
 
 // `played` is the sender's finished night, if the link has it.
 pub data Invitation { season: Season, number: NightNumber, played: Night? }

@@ -3,6 +3,7 @@
 // swaps are best.
 import json
 import test_tabs { BrowserTab, css, open_tab }
+import ./fairness { Pack }
 import ./herd { Swap }
 import ./link
 import ./night { Move, Night, Season }
@@ -78,7 +79,7 @@ fn Plain.play(edit self, move: Move) {
   }
 }
 
-fn Plain.hint(edit self, packs: [wave.Pack], best: [Swap]) {
+fn Plain.hint(edit self, packs: [Pack], best: [Swap]) {
   if @hints_in_wave < 2 {
     across = words_by_join(@ring())
     best_wall = words_by_join(Plain { ..self, swaps: best }.ring()).sum(it => it.size)
@@ -91,7 +92,7 @@ fn Plain.hint(edit self, packs: [wave.Pack], best: [Swap]) {
   if @hints_in_wave == 2 { @swaps = best }
 }
 
-fn Plain.charge(edit self, packs: [wave.Pack]) {
+fn Plain.charge(edit self, packs: [Pack]) {
   strengths = words_by_join(@ring()).map(across => across.size)
   @score += strengths.sum()
   var tired = List<Int>()
@@ -264,7 +265,7 @@ test "a long night's journal agrees with the plain version, here and through its
     with test_tabs {
   set_time_limit(2m)
   var played = Night(:polar, 3)
-  var plain = Plain(played), rows = List<Text>(), charged = List<(Text, List<wave.Pack>)>()
+  var plain = Plain(played), rows = List<Text>(), charged = List<(Text, List<Pack>)>()
   while not played.is_over() {
     played.next_wave()
     (number, before) = (played.wave_number(), copy plain)

@@ -1,11 +1,10 @@
 // A whole game: one wave after another, until dawn comes or no calf is left.
 import json { Json }
 import random
+import ./fairness { Pack, is_best, max_pack_size, max_packs, would_hold }
 import ./herd { Herd, Swap, ring_size, traded }
-import ./wave {
-  Memory, Pack, Wave, is_best, is_same_attack, is_taken_back, max_pack_size, max_packs, strength,
-  wall_of, would_hold,
-}
+import ./measure { strength, wall_of }
+import ./wave { Memory, Wave, is_same_attack, is_taken_back }
 import ./wolves
 
 pub const points_per_wolf = 10

@@ -1,3 +1,4 @@
+import ./fairness { Plan }
 import ./testing/letters { herd_of }
 import ./testing/nights { hold }
 
@@ -60,10 +61,7 @@ expect Night(:winter, 7).wave != Night(:winter, 8).wave
 
 test "a report counts each wolf that's turned back, and each join that breaks" {
   answer: List<Swap> = [Swap { first: 0, second: 6 }, Swap { first: 2, second: 11 }]
-  plan = wave.Plan {
-    packs: [wave.Pack { join: 0, wolves: 3 }, wave.Pack { join: 2, wolves: 2 }],
-    answer,
-  }
+  plan = Plan { packs: [Pack { join: 0, wolves: 3 }, Pack { join: 2, wolves: 2 }], answer }
 
   var faced = Wave.of(herd_of("GTNREDSHMPLA OEEIAT"), plan) else panic("the plan is unfair")
   expect report_on(faced).broken == 2

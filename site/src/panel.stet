@@ -2,12 +2,12 @@
 import icons { Icon }
 import widgets/dialog
 import ./ending { Ending }
+import ./fairness { Pack, max_swaps }
 import ./game
 import ./journal { Practice }
 import ./phrases { Tense }
 import ./swap_list { SwapList }
 import ./wall { words_across }
-import ./wave { Pack, max_swaps }
 
 pub view Tally() {
   <dl class="tally card">

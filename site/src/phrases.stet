@@ -1,10 +1,11 @@
 // The sentences that tell the player how the night is going.
-import ./herd { Herd, Place }
+import ./herd { Herd, Place, after_swaps }
 import ./journal { Practice }
 import ./link
+import ./measure { readings_of, wall_of }
 import ./night { Night, Report, points_per_calf, points_per_wolf, report_on }
 import ./wall { Join, next_place }
-import ./wave { Wave, after_swaps, readings_of, wall_of }
+import ./wave { Wave }
 
 fn in_prose(items: [Text]) -> Text {
   if items.size < 2 { return items.join("") }

@@ -1,13 +1,15 @@
 import json
 import test_tabs { css }
 import ./herd { Swap }
+import ./measure { wall_of }
 import ./night { Night }
 import ./phrases
-import ./wave { wall_of }
 import ./testing/night_26 { opening_ring }
 import ./testing/playing { lose }
 import ./testing/reading { drawn_ring, tally }
-import ./testing/saves { before_journal, charged, first_dawn, open_saved, planning, start_of_21, start_of_26 }
+import ./testing/saves {
+  before_journal, charged, first_dawn, open_saved, planning, start_of_21, start_of_26,
+}
 
 // The first dawn's last ring spells DAL, which wasn't listed then. This is how it would be saved
 // now.

@@ -1,11 +1,11 @@
 // The picture of the herd on the snow, with the wolves around it.
 import ./animals { CalfFigure, OxFigure, WolfFigure }
+import ./fairness { Pack }
 import ./game
 import ./geometry { Point, join_point, ring_radius, scene_size }
 import ./herd { Ox, ring_size }
 import ./ribbons { Ribbons }
 import ./wall { Join }
-import ./wave { Pack }
 
 pub view Scene() {
   corner = -scene_size / 2.0

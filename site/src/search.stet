@@ -1,9 +1,9 @@
 // Finds every ring that the player could make. There are about two thousand, so this measures them
 // with a trie, which is far quicker than going through the word list as wall.stet does.
-import ./herd { Herd, Ox, Swap, rearranged, ring_size, traded }
+import ./herd { Herd, Ox, Swap, after_swaps, rearranged, ring_size, traded }
+import ./measure { wall_of }
 import ./trie { Trie, are_capitals }
 import ./wall { crossings }
-import ./wave { after_swaps, wall_of }
 import ./words
 
 part proofs/search
@@ -127,7 +127,7 @@ pub fn defenses(opening: Herd, swap_limit: Size) -> List<Defense> {
   prove every ring, _ in routes { trie.can_count(ring) }
   found = routes.map((ring, swaps) => Defense { swaps, strengths: trie.strengths(ring) })
   prove every it in found { it.strengths == wall_of(after_swaps(opening, it.swaps)) } by {
-    wave.crossings_are_strengths(after_swaps(opening, it.swaps))
+    measure.crossings_are_strengths(after_swaps(opening, it.swaps))
   }
 
   prove every swaps: List<Swap> {

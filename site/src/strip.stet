@@ -1,10 +1,10 @@
 // The ring laid out in a line. Words along the bottom of the ring run from right to left, and are
 // much easier to find here.
+import ./fairness { Pack }
 import ./game
 import ./herd { Place, ring_size }
 import ./ribbons { hue_of }
 import ./wall { Join, next_place }
-import ./wave { Pack }
 
 fn steps_apart(a: Join, b: Join) -> Int { min((a - b).abs(), ring_size - (a - b).abs()) }
 

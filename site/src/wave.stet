@@ -1,99 +1,18 @@
 // One wave: the wolves gather, the player swaps oxen, and the wolves charge.
 import json { Json }
-import ./herd {
-  Herd, Ox, Place, Swap, herd_size, is_worn_once, no_ox_stands_twice, rearranged, resting_size,
-  ring_size, traded,
+import ./fairness {
+  Pack, Plan, are_all_held, are_at_weakest, are_well_formed, is_best, is_fair, max_swaps,
+  would_hold,
 }
+import ./herd {
+  Herd, Ox, Place, Swap, after_swaps, herd_size, is_named, no_ox_stands_twice, rearranged,
+  resting_size, ring_size, traded,
+}
+import ./measure { wall_of }
 import ./search
-import ./wall { Join, Reading, next_place }
-import ./words
+import ./wall { next_place }
 
 part proofs/wave
-
-pub const max_swaps = 2
-
-// A pack tires at most two oxen, so with this many there's always a fresh ox for each tired one.
-pub const max_packs = resting_size / 2
-pub const max_pack_size = 4
-
-pub data Pack { key join: Join, wolves: Int }
-pub Pack is Json
-
-// The packs that a wave should have, and swaps that would hold them all.
-pub data Plan { packs: List<Pack> = [], answer: List<Swap> = [] }
-
-pub spec fn strength(herd: Herd, join: Int) -> Int {
-  words.listed.count(word => wall.spans(word, herd.letters(), join))
-}
-
-pub fn wall_of(herd: Herd) -> List<Int> {
-  claim result.size == ring_size
-  claim every join in 0..ring_size { result[join] == strength(herd, join) }
-
-  wall.strengths(words.listed, herd.letters())
-}
-
-// The words to show. As many of them cross each join as its strength.
-pub fn readings_of(herd: Herd) -> List<Reading> {
-  claim every it in result {
-    words.listed.has(it.word) and wall.reads(it.word, herd.letters(), it.start)
-  }
-
-  claim every start in 0..ring_size {
-    every word in words.listed {
-      if wall.reads(word, herd.letters(), start) {
-        result.any(it => it.word == word and it.start == start)
-      }
-    }
-  }
-
-  claim every join in 0..ring_size {
-    result.count(it => wall.covers(it.start, it.word.size, join)) == strength(herd, join)
-  }
-
-  proof crossings_are_strengths(herd)
-  wall.readings(words.listed, herd.letters())
-}
-
-pub fn Pack.is_held_by(self, strength: Int) -> Bool { strength >= @wolves }
-
-// A pack attacks the oxen on both sides of its join.
-pub fn Pack.hits(self, place: Place) -> Bool { place == @join or place == (@join + 1) % ring_size }
-
-// No join that the wolves leave alone is weaker than one that they chose.
-fn are_at_weakest(packs: [Pack], herd: Herd) -> Bool {
-  strengths = wall_of(herd)
-  every join in 0..ring_size {
-    packs.any(pack => pack.join == join)
-      or packs.all(pack => strengths[pack.join] <= strengths[join])
-  }
-}
-
-fn are_all_held(packs: [Pack], herd: Herd) -> Bool {
-  strengths = wall_of(herd)
-  packs.all(pack => pack.is_held_by(strengths[pack.join]))
-}
-
-fn are_well_formed(packs: [Pack]) -> Bool {
-  1 <= packs.size <= max_packs
-    and packs.all(pack => 1 <= pack.wolves <= max_pack_size)
-    and every at in 1..packs.size { packs[at - 1].join < packs[at].join }
-}
-
-spec fn is_named(at: Int, swaps: [Swap]) -> Bool {
-  swaps.any(swap => swap.first == at or swap.second == at)
-}
-
-pub fn after_swaps(opening: Herd, swaps: [Swap]) -> Herd {
-  claim result.oxen == rearranged(opening.oxen, swaps)
-
-  // An ox that no swap names stays where it is.
-  claim every at in 0..herd_size { is_named(at, swaps) or result.oxen[at] == opening.oxen[at] }
-
-  var moved = copy opening
-  for swap in swaps { moved.swap(swap) }
-  moved
-}
 
 // `opening` is the herd as the wolves found it, before the player moved.
 pub type Wave {
@@ -111,35 +30,7 @@ pub type Wave {
 
 pub Wave is Json
 
-pub spec fn would_hold(herd: Herd, packs: [Pack]) -> Bool {
-  every pack in packs { strength(herd, pack.join) >= pack.wolves }
-}
-
-// What a player is owed. This is worded apart from the checks above, so it catches a slip in them.
-pub spec fn is_fair(opening: Herd, packs: [Pack], answer: [Swap]) -> Bool {
-  1 <= packs.size <= 3
-    and (every pack in packs { 1 <= pack.wolves <= 4 })
-    and (every later in 0..packs.size {
-      every at in 0..later { packs[at].join < packs[later].join }
-    })
-    and (every join in 0..ring_size {
-      (any pack in packs { pack.join == join })
-        or every pack in packs { strength(opening, pack.join) <= strength(opening, join) }
-    })
-    and answer.size <= 2
-    and would_hold(after_swaps(opening, answer), packs)
-}
-
 pub proof fn every_wave_is_fair(wave: Wave) { claim is_fair(wave.opening, wave.packs, wave.answer) }
-
-// No ring that would hold, of those that two swaps can make, has a stronger wall than the answer's.
-pub spec fn is_best(opening: Herd, packs: [Pack], answer: [Swap]) -> Bool {
-  every swaps: List<Swap> {
-    if swaps.size <= 2 and would_hold(after_swaps(opening, swaps), packs) {
-      wall_of(after_swaps(opening, swaps)).sum() <= wall_of(after_swaps(opening, answer)).sum()
-    }
-  }
-}
 
 // This is true of a wave as it's dealt. A saved one may have been dealt with another word list.
 pub spec fn Wave.has_best_answer(self) -> Bool { is_best(@opening, @packs, @answer) }

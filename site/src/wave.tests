@@ -1,3 +1,4 @@
+import ./wall { Join }
 import ./testing/letters { herd_of, spell }
 
 // Joins 0 to 2 have no words here. The answer makes STARED, which gives them 3, 5 and 6.

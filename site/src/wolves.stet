@@ -1,12 +1,11 @@
 // How the wolves choose their joins, and how many of them come.
 import random { Rng }
-import ./herd { Herd, Swap, ring_size }
+import ./fairness { Pack, Plan, is_best, is_fair, max_pack_size, max_packs, max_swaps, would_hold }
+import ./herd { Herd, Swap, after_swaps, ring_size }
+import ./measure { strength, wall_of }
 import ./search { Defense }
 import ./wall { Join }
-import ./wave {
-  Pack, Plan, Wave, after_swaps, is_best, is_fair, max_pack_size, max_packs, max_swaps, strength,
-  wall_of, would_hold,
-}
+import ./wave { Wave }
 
 // The most packs and wolves that a wave may have. Wolves stop coming sooner if one more would leave
 // the player fewer than `answers` rings that hold.
