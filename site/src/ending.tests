@@ -1,5 +1,5 @@
 import sim
-import test_tabs { BrowserTab, becomes_true, css, open_tab, wait }
+import test_tabs { becomes_true, css, open_tab, wait }
 import ./night { Night }
 import ./testing/night_26 { lost_link, lost_night, won_night }
 import ./testing/nights { play_on }

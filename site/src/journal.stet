@@ -3,6 +3,7 @@ import fields
 import ./fairness { is_best, would_hold }
 import ./measure { wall_of }
 import ./night { Move, Night }
+import ./ranking { at_best, rank }
 import ./wave { Wave, is_same_attack }
 
 // `best_wall` is none if the wave wasn't recorded.
@@ -31,12 +32,12 @@ pub fn entries(night: Night) -> List<Entry> {
 
 fn best_wall_in(night: Night, number: Int) -> Int? {
   claim match night.charged_wave(number) {
-    some(played) => result == wall_of(played.at_best().herd()).sum()
+    some(played) => result == wall_of(at_best(played).herd()).sum()
     none => result is none
   }
 
   played = try night.charged_wave(number)
-  wall_of(played.at_best().herd()).sum()
+  wall_of(at_best(played).herd()).sum()
 }
 
 pub table Viewpoint | title: Str {
@@ -76,14 +77,14 @@ pub fn Look.wave(self) -> Wave {
     :played => result == @played
     :best => would_hold(result.herd(), @played.packs)
       and is_best(@played.opening, @played.packs, result.swaps)
-      and (result == @played or @played.ranking() != :unbeaten)
+      and (result == @played or rank(@played) != :unbeaten)
   }
 
   if @practice is some(practice) { return practice.wave }
   match @viewpoint {
     :opened => @played.as_opened()
     :played => @played
-    :best => @played.at_best()
+    :best => at_best(@played)
   }
 }
 

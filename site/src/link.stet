@@ -2,8 +2,8 @@
 // and a checksum, as in autumn-26-zz-17b5799f, or just an offer, as in autumn-26-play.
 import crc
 import ./herd { Place, Swap, after_swaps }
+import ./memory { Memory }
 import ./night { Night, NightNumber, Report, Season }
-import ./wave { Memory }
 
 // `played` is the sender's finished night, if the link has it.
 pub data Invitation { season: Season, number: NightNumber, played: Night? }

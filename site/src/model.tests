@@ -6,6 +6,7 @@ import test_tabs { BrowserTab, css, open_tab }
 import ./fairness { Pack }
 import ./herd { Swap }
 import ./link
+import ./memory { Memory }
 import ./night { Move, Night, Season }
 import ./wave
 import ./words
@@ -173,7 +174,7 @@ test "a night agrees with the plain version, and can be saved after every move" 
   }
 
   for at, it in charged { expect played.charged_wave(at + 1) == it }
-  expect played.memories() == charged.map(it => it.memory())
+  expect played.memories() == charged.map(Memory.of)
 }
 
 test "Take back agrees with the plain version, whatever follows the first swap" {

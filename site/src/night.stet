@@ -2,9 +2,12 @@
 import json { Json }
 import random
 import ./fairness { Pack, is_best, max_pack_size, max_packs, would_hold }
-import ./herd { Herd, Swap, ring_size, traded }
+import ./herd { Herd, Swap, traded }
 import ./measure { strength, wall_of }
-import ./wave { Memory, Wave, is_same_attack, is_taken_back }
+import ./memory { Memory }
+import ./ranking { rank }
+import ./resting { rested }
+import ./wave { Wave, is_same_attack, is_taken_back }
 import ./wolves
 
 pub const points_per_wolf = 10
@@ -228,11 +231,11 @@ pub fn Night.charged_wave(self, number: Int) -> Wave? {
 pub fn Night.memories(self) -> List<Memory> {
   claim every number in 1..=@reports.size {
     if @charged_wave(number) is some(wave) {
-      result.get(result.size - 1 - (@reports.size - number)) == wave.memory()
+      result.get(result.size - 1 - (@reports.size - number)) == Memory.of(wave)
     }
   }
 
-  if @has_charged { @earlier + [@wave.memory()] } else { @earlier }
+  if @has_charged { @earlier + [Memory.of(@wave)] } else { @earlier }
 }
 
 // Everything that the player can do to a wave. `at` counts the swaps that stand, from 0.
@@ -339,7 +342,7 @@ pub fn Night.is_hint_needless(self) -> Bool {
       and would_hold(@wave.herd(), @wave.packs)
       and is_best(@wave.opening, @wave.packs, @wave.swaps))
 
-  @help != :swaps and @wave.ranking() == :unbeaten
+  @help != :swaps and rank(@wave) == :unbeaten
 }
 
 // A wave's first hint names the words to make, and its second makes them.
@@ -355,7 +358,7 @@ fn Night.take_hint(edit self) {
 pub fn Night.next_wave(edit self) {
   claim if old @stage() != :charged { identical(self, old self) }
   claim if old @stage() == :charged {
-    identical(@wave.opening, old @wave.rested())
+    identical(@wave.opening, rested(old @wave))
       and @wave.swaps.is_empty()
       and @wave.has_best_answer()
   }
@@ -371,10 +374,10 @@ pub fn Night.next_wave(edit self) {
   claim every number in 1..=@reports.size { @charged_wave(number) == old @charged_wave(number) }
 
   if @stage() != :charged { return }
-  @earlier.push(@wave.memory())
+  @earlier.push(Memory.of(@wave))
   coming = @reports.size + 1
   var rng = random.stream(@number, coming)
-  @wave = wolves.gather(@wave.rested(), wolves.threat_of(coming), edit rng)
+  @wave = wolves.gather(rested(@wave), wolves.threat_of(coming), edit rng)
   @has_charged = false
   @help = :nothing
 }

@@ -1,6 +1,7 @@
 import ./fairness { Plan }
 import ./testing/letters { herd_of }
 import ./testing/nights { hold }
+import ./testing/waves { bare_herd, stared }
 
 test "a night that's played well reaches dawn with every calf" {
   season = each(Season.autumn, Season.winter, Season.polar)
@@ -60,10 +61,8 @@ expect Night(:winter, 7) == Night(:winter, 7)
 expect Night(:winter, 7).wave != Night(:winter, 8).wave
 
 test "a report counts each wolf that's turned back, and each join that breaks" {
-  answer: List<Swap> = [Swap { first: 0, second: 6 }, Swap { first: 2, second: 11 }]
-  plan = Plan { packs: [Pack { join: 0, wolves: 3 }, Pack { join: 2, wolves: 2 }], answer }
-
-  var faced = Wave.of(herd_of("GTNREDSHMPLA OEEIAT"), plan) else panic("the plan is unfair")
+  packs: List<Pack> = [Pack { join: 0, wolves: 3 }, Pack { join: 2, wolves: 2 }]
+  var faced = Wave.of(herd_of(bare_herd), Plan { packs, answer: stared }) else panic("it's unfair")
   expect report_on(faced).broken == 2
   faced.play_answer()
   expect report_on(faced) == Report { held: 2, broken: 0, wolves_turned: 5, wall: 21 }

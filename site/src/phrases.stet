@@ -4,6 +4,8 @@ import ./journal { Practice }
 import ./link
 import ./measure { readings_of, wall_of }
 import ./night { Night, Report, points_per_calf, points_per_wolf, report_on }
+import ./ranking { at_best, rank }
+import ./resting
 import ./wall { Join, next_place }
 import ./wave { Wave }
 
@@ -84,7 +86,7 @@ fn outcome(night: Night) -> Text {
     text.add(" {Int(report.broken).with_noun("calf", "calves")} bolted into the dark.")
   }
 
-  (standing, tired) = (night.wave.herd(), night.wave.tired())
+  (standing, tired) = (night.wave.herd(), resting.tired(night.wave))
   if tired.is_empty() { return text }
   going = tired.map(place => "{Char(standing.oxen[place].letter)}")
   coming = standing.resting()[..tired.size].map(ox => "{Char(ox.letter)}")
@@ -111,8 +113,8 @@ pub fn answer_words(wave: Wave) -> Text {
 
 // Compares what the player did with the best that they could have done.
 pub fn lesson(wave: Wave) -> Text {
-  match wave.ranking() {
-    :breaks => "{words_against(wave, wave.at_best().herd())} would have held."
+  match rank(wave) {
+    :breaks => "{words_against(wave, at_best(wave).herd())} would have held."
     :unbeaten => "No safe ring had a stronger wall. Well found!"
     :weaker_than(swaps) => {
       best = after_swaps(wave.opening, swaps)

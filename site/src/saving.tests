@@ -4,6 +4,7 @@ import ./herd { Swap }
 import ./measure { wall_of }
 import ./night { Night }
 import ./phrases
+import ./ranking { at_best }
 import ./testing/night_26 { opening_ring }
 import ./testing/playing { lose }
 import ./testing/reading { drawn_ring, tally }
@@ -108,7 +109,7 @@ test "nor does it pass for the best in the lesson of a wave that broke" {
   best = `{"first":0,"second":8},{"first":7,"second":10}`
   stale = planning.replace(best, `{"first":0,"second":7},{"first":2,"second":10}`)
   wave = json.decode<Night>(stale).wave
-  expect wall_of(wave.at_best().herd()).sum() == 22
+  expect wall_of(at_best(wave).herd()).sum() == 22
   expect phrases.lesson(wave) == "TROT, ROT and ROTA would have held."
 }
 

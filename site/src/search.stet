@@ -1,9 +1,8 @@
 // Finds every ring that the player could make. There are about two thousand, so this measures them
 // with a trie, which is far quicker than going through the word list as wall.stet does.
-import ./herd { Herd, Ox, Swap, after_swaps, rearranged, ring_size, traded }
+import ./herd { Herd, Swap, after_swaps, rearranged, ring_size, traded }
 import ./measure { wall_of }
-import ./trie { Trie, are_capitals }
-import ./wall { crossings }
+import ./trie { Trie }
 import ./words
 
 part proofs/search

@@ -1,6 +1,6 @@
 // Counts the words across each join by following the ring's letters down a tree of the word list.
 import ./herd { Place, ring_size }
-import ./wall { covers, crossings, reads, reads_across }
+import ./wall { covers, crossings, reads_across }
 import ./words { has_no_repeats }
 
 part proofs/trie

@@ -5,12 +5,9 @@ import ./fairness {
   would_hold,
 }
 import ./herd {
-  Herd, Ox, Place, Swap, after_swaps, herd_size, is_named, no_ox_stands_twice, rearranged,
-  resting_size, ring_size, traded,
+  Herd, Ox, Place, Swap, after_swaps, is_named, no_ox_stands_twice, rearranged, ring_size, traded,
 }
 import ./measure { wall_of }
-import ./search
-import ./wall { next_place }
 
 part proofs/wave
 
@@ -51,24 +48,6 @@ pub fn Wave.of(opening: Herd, plan: Plan) -> Wave? {
   Wave { opening, packs: plan.packs, answer: plan.answer }
 }
 
-// A wave as a night remembers it. Nothing here depends on the word list, so a change to the list
-// can cost a saved night this wave, but not the night itself.
-pub data Memory { opening: Herd, packs: List<Pack>, answer: List<Swap>, swaps: List<Swap> }
-pub Memory is Json
-
-pub fn Wave.memory(self) -> Memory {
-  claim result.wave() == self
-
-  Memory { opening: @opening, packs: @packs, answer: @answer, swaps: @swaps }
-}
-
-// Returns none if the wave breaks a rule.
-pub fn Memory.wave(self) -> Wave? {
-  if @swaps.size > max_swaps { return none }
-  dealt = try Wave.of(@opening, Plan { packs: @packs, answer: @answer })
-  Wave { ..dealt, swaps: @swaps }
-}
-
 // The herd as it stands now.
 pub fn Wave.herd(self) -> Herd {
   claim result.oxen == rearranged(@opening.oxen, @swaps)
@@ -85,6 +64,21 @@ pub fn Wave.swaps_left(self) -> Int {
 // Whether the waves are the same, apart from what the player has done.
 pub spec fn is_same_attack(a: Wave, b: Wave) -> Bool {
   identical(a.opening, b.opening) and identical(a.packs, b.packs) and identical(a.answer, b.answer)
+}
+
+// The same wave, with these swaps in place of the player's.
+pub fn Wave.with_swaps(self, swaps: [Swap]) -> Wave {
+  proved require swaps.size <= max_swaps
+  claim is_same_attack(result, self) and result.swaps == swaps
+
+  Wave { ..self, swaps }
+}
+
+// The same wave before the player moved.
+pub fn Wave.as_opened(self) -> Wave {
+  claim is_same_attack(result, self) and result.swaps.is_empty()
+
+  @with_swaps([])
 }
 
 pub fn Wave.swap(edit self, swap: Swap) {
@@ -178,96 +172,5 @@ pub fn Wave.holds(self) -> Bool {
   @held().size == @packs.size
 }
 
-// The swaps that make the strongest safe ring. This searches afresh, since `answer` may be stale.
-fn Wave.best_swaps(self) -> List<Swap> {
-  claim is_fair(@opening, @packs, result) and is_best(@opening, @packs, result)
-
-  proof every_wave_is_fair(self)
-  holding = search.defenses(@opening, max_swaps)
-    .filter(it => @packs.all(pack => pack.is_held_by(it.strengths[pack.join])))
-  search.strongest(holding).swaps
-}
-
-// How the player's ring compares with the best that they could have made.
-pub type Ranking = breaks | weaker_than(best: List<Swap>) | unbeaten
-
-pub fn Wave.ranking(self) -> Ranking {
-  claim (result == :breaks) == not would_hold(@herd(), @packs)
-  claim if result != :breaks { (result == :unbeaten) == is_best(@opening, @packs, @swaps) }
-  claim if result is :weaker_than(best) {
-    is_fair(@opening, @packs, best)
-      and is_best(@opening, @packs, best)
-      and wall_of(after_swaps(@opening, best)).sum() > wall_of(@herd()).sum()
-  }
-
-  if not @holds() { return :breaks }
-  best = @best_swaps()
-  if wall_of(@herd()).sum() >= wall_of(after_swaps(@opening, best)).sum() { return :unbeaten }
-  :weaker_than(best)
-}
-
-// The same wave before the player moved.
-pub fn Wave.as_opened(self) -> Wave {
-  claim is_same_attack(result, self) and result.swaps.is_empty()
-
-  Wave { ..self, swaps: [] }
-}
-
 // Whether the swaps have left some other ox at this place.
 pub fn Wave.has_moved(self, place: Place) -> Bool { @herd().oxen[place] != @opening.oxen[place] }
-
-// The same wave with a strongest safe ring. That's the player's own, if it's unbeaten.
-pub fn Wave.at_best(self) -> Wave {
-  claim is_same_attack(result, self)
-  claim would_hold(result.herd(), @packs) and is_best(@opening, @packs, result.swaps)
-  claim if would_hold(@herd(), @packs) and is_best(@opening, @packs, @swaps) { result == self }
-
-  match @ranking() {
-    :breaks => Wave { ..self, swaps: @best_swaps() }
-    :weaker_than(best) => Wave { ..self, swaps: best }
-    :unbeaten => self
-  }
-}
-
-// The places on either side of a join that holds. An ox between two such joins is listed once.
-pub fn Wave.tired(self) -> List<Place> {
-  claim result.size <= resting_size
-  claim every later in 0..result.size {
-    every at in 0..later { result[at] != result[later] }
-  }
-
-  claim every place in 0..ring_size { result.has(place) == @held().any(pack => pack.hits(place)) }
-
-  held = @held()
-  var places = List<Place>()
-  for done, pack in held {
-    invariant every place in 0..ring_size {
-      places.has(place) == held[..done].any(it => it.hits(place))
-    }
-
-    if not places.has(pack.join) { places.push(pack.join) }
-    if not places.has(next_place(pack.join)) { places.push(next_place(pack.join)) }
-  }
-
-  places
-}
-
-// The herd once the oxen that withstood the charge have gone inside.
-pub fn Wave.rested(self) -> Herd {
-  // The tired oxen join the back of the line, and those at its front take their places.
-  claim every at, place in @tired() {
-    result.oxen[herd_size - @tired().size + at] == @herd().oxen[place]
-      and result.oxen[place] == @herd().oxen[ring_size + at]
-  }
-
-  claim every place in 0..ring_size {
-    @tired().has(place) or result.oxen[place] == @herd().oxen[place]
-  }
-
-  // Those who stay inside move up the line, and keep their order.
-  claim every at in ring_size..herd_size - @tired().size {
-    result.oxen[at] == @herd().oxen[at + @tired().size]
-  }
-
-  @herd().after_rest(@tired())
-}

@@ -1,14 +1,5 @@
-import ./wall { Join }
 import ./testing/letters { herd_of, spell }
-
-// Joins 0 to 2 have no words here. The answer makes STARED, which gives them 3, 5 and 6.
-const bare = "GTNREDSHMPLA OEEIAT"
-const answer: List<Swap> = [Swap { first: 0, second: 6 }, Swap { first: 2, second: 11 }]
-
-fn wave_at(joins: [Join], wolves: Int = 1) -> Wave {
-  plan = Plan { packs: joins.map(join => Pack { join, wolves }), answer }
-  Wave.of(herd_of(bare), plan) else panic("the plan is unfair")
-}
+import ./testing/waves { bare_herd, stared, wave_at }
 
 test "there are two swaps, and undo gives one back" {
   var wave = wave_at([0])
@@ -26,7 +17,7 @@ test "either swap can be taken back, and the other still stands" {
   wave.play_answer()
   for missing in [-1, 2] { wave.take_back(missing) }
   wave.take_back(at)
-  expect spell(wave.herd()) == ring and wave.swaps == [answer[1 - at]]
+  expect spell(wave.herd()) == ring and wave.swaps == [stared[1 - at]]
 }
 
 test "the first swap can't be taken back while the second has moved one of its oxen" {
@@ -51,33 +42,16 @@ test "a join holds as many wolves as it has words" {
 }
 
 test "a plan is refused if it has no wolves" {
-  expect Wave.of(herd_of(bare), Plan { packs: [], answer }) is none
-  expect Wave.of(herd_of(bare), Plan { packs: [Pack { join: 0, wolves: 0 }], answer }) is none
+  expect Wave.of(herd_of(bare_herd), Plan { packs: [], answer: stared }) is none
+  expect Wave.of(herd_of(bare_herd), Plan { packs: [Pack { join: 0, wolves: 0 }], answer: stared })
+    is none
 }
 
 test "a plan is refused if it can't be held, skips a weaker join or attacks a join twice" {
   refuses = [
-    Plan { packs: [Pack { join: 0, wolves: 4 }], answer },
-    Plan { packs: [Pack { join: 3, wolves: 1 }], answer },
-    Plan { packs: [Pack { join: 0, wolves: 1 }, Pack { join: 0, wolves: 1 }], answer },
+    Plan { packs: [Pack { join: 0, wolves: 4 }], answer: stared },
+    Plan { packs: [Pack { join: 3, wolves: 1 }], answer: stared },
+    Plan { packs: [Pack { join: 0, wolves: 1 }, Pack { join: 0, wolves: 1 }], answer: stared },
   ]
-  for plan in refuses { expect Wave.of(herd_of(bare), plan) is none }
-}
-
-test "an ox that withstands packs on both sides goes inside once" {
-  var wave = wave_at([0, 1])
-  wave.play_answer()
-  expect spell(wave.rested()) == "OEEREDGHMPLN IATSTA"
-}
-
-test "nobody rests after a join breaks" { expect spell(wave_at([0, 1]).rested()) == bare }
-
-test "where one join holds and the next breaks, only the oxen at the first rest" {
-  var wave = wave_at([0, 1])
-
-  // LAST wraps across join 0, and ends there.
-  wave.swap(Swap { first: 0, second: 6 })
-  wave.swap(Swap { first: 2, second: 7 })
-  expect spell(wave.herd()) == "STHREDGNMPLA OEEIAT" and wave.held().map(it => it.join) == [0]
-  expect spell(wave.rested()) == "OEHREDGNMPLA EIATST"
+  for plan in refuses { expect Wave.of(herd_of(bare_herd), plan) is none }
 }
