@@ -8,9 +8,10 @@ import ./herd { Place, Swap }
 import ./journal { Look, Viewpoint }
 import ./link
 import ./measure { readings_of, wall_of }
-import ./night { Move, Night, NightNumber, Season }
+import ./night { Night, NightNumber, Season }
 import ./records { Records }
 import ./sound
+import ./wave { Move }
 
 // This night opens with words that overlap and words that wrap, so it shows a newcomer both.
 const first_night = 26

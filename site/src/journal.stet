@@ -2,9 +2,9 @@
 import fields
 import ./fairness { is_best, would_hold }
 import ./measure { wall_of }
-import ./night { Move, Night }
+import ./night { Night }
 import ./ranking { at_best, rank }
-import ./wave { Wave, is_same_attack }
+import ./wave { Move, Wave, is_played, is_same_attack }
 
 // `best_wall` is none if the wave wasn't recorded.
 pub data Entry { number: Int, has_held: Bool, points: Int, wall: Int, best_wall: Int? }
@@ -109,27 +109,9 @@ pub fn Look.play(edit self, move: Move) {
   // Nothing moves in the three views or after the charge, and there are no hints.
   claim if not old @can_move() or move == :hint { self == old self }
   claim @can_move() == (old @can_move() and move != :charge)
-  claim if old @can_move() {
-    spec before = old @wave().swaps
-    @wave().swaps == match move {
-      :swap(it) => if before.size < 2 and it.first != it.second { before + [it] } else { before }
-      :undo => before[..max(0, before.size - 1)]
-      :take_back(at) => if old @wave().can_take_back(at) {
-        before[..at] + before[at + 1..]
-      } else {
-        before
-      }
-      :hint | :charge => before
-    }
-  }
+  claim if old @can_move() { is_played(old @wave(), @wave(), move) }
 
   if edit @practice is some(practice) and not practice.has_charged {
-    match move {
-      :swap(swap) => practice.wave.swap(swap)
-      :undo => practice.wave.undo()
-      :take_back(at) => practice.wave.take_back(at)
-      :hint => {}
-      :charge => practice.has_charged = true
-    }
+    if move == :charge { practice.has_charged = true } else { practice.wave.play(move) }
   }
 }

@@ -7,8 +7,8 @@ import ./fairness { Pack }
 import ./herd { Swap }
 import ./link
 import ./memory { Memory }
-import ./night { Move, Night, Season }
-import ./wave
+import ./night { Night, Season }
+import ./wave { Move }
 import ./words
 import ./testing/letters { spell }
 import ./testing/playing { look_at, read_journal, swap }

@@ -2,12 +2,12 @@
 import json { Json }
 import random
 import ./fairness { Pack, is_best, max_pack_size, max_packs, would_hold }
-import ./herd { Herd, Swap, traded }
+import ./herd { Herd }
 import ./measure { strength, wall_of }
 import ./memory { Memory }
 import ./ranking { rank }
 import ./resting { rested }
-import ./wave { Wave, is_same_attack, is_taken_back }
+import ./wave { Move, Wave, is_played, is_same_attack }
 import ./wolves
 
 pub const points_per_wolf = 10
@@ -238,9 +238,6 @@ pub fn Night.memories(self) -> List<Memory> {
   if @has_charged { @earlier + [Memory.of(@wave)] } else { @earlier }
 }
 
-// Everything that the player can do to a wave. `at` counts the swaps that stand, from 0.
-pub type Move = swap(Swap) | undo | take_back(at: Int) | hint | charge
-
 pub fn Night.play(edit self, move: Move) {
   // The wolves never switch, whatever the player does.
   claim is_same_attack(@wave, old @wave)
@@ -250,86 +247,58 @@ pub fn Night.play(edit self, move: Move) {
   // No move rewrites an earlier wave.
   claim every number in 1..@wave_number() { @charged_wave(number) == old @charged_wave(number) }
 
+  // Until the charge, the ring changes as any wave's does. Only a hint is the night's own.
+  claim if not old @has_charged and move != :hint { is_played(old @wave, @wave, move) }
+
   // No calf is lost unless a charge breaks a join.
   claim if move != :charge or @wave.holds() { @calves() == old @calves() }
-  claim if move != :charge {
+
+  // In a charge, each join that breaks costs one calf. It scores 10 for each wolf turned back, plus
+  // the wall, and 50 for each calf if it brings dawn. Nothing else changes the score.
+  claim if not old @has_charged and move == :charge {
+    @has_charged
+      and @calves() == max(0, old @calves() - joins_broken(@wave))
+      and @score()
+        == old @score()
+          + 10 * wolves_turned(@wave)
+          + wall_of(@wave.herd()).sum()
+          + (if @stage() == :dawn { 50 * @calves() } else { 0 })
+  } else {
     @has_charged == old @has_charged and @reports == old @reports and @score() == old @score()
   }
 
-  claim if not old @has_charged and move is :swap(swap) {
-    if old @wave.swaps.size < 2 and swap.first != swap.second {
-      @wave.swaps == old @wave.swaps + [swap]
-        and @wave.herd().oxen == traded(old @wave.herd().oxen, swap)
-    } else {
-      @wave.swaps == old @wave.swaps
-    }
-  }
+  // No move spends a hint or gives one back, apart from a hint that's paid for, which costs one.
+  spec is_asking = move == :hint and not old @has_charged
+  spec is_paid_for = is_asking and old @would_pay_for_hint()
+  claim @hints_left == old @hints_left - Int(is_paid_for)
 
-  claim if not old @has_charged and move == :undo {
-    @wave.swaps == (old @wave.swaps)[..max(0, old @wave.swaps.size - 1)]
-  }
-
-  claim if not old @has_charged and move is :take_back(at) {
-    if old @wave.can_take_back(at) {
-      is_taken_back(old @wave, @wave, at)
-    } else {
-      @wave == old @wave
-    }
-  }
-
-  // Taking back a swap never costs or gains anything.
-  claim if move is :take_back(_) {
-    @score() == old @score() and @calves() == old @calves() and @hints_left == old @hints_left
-  }
-
-  // A charge meets the ring as the player left it. Each join that breaks costs one calf.
-  claim if not old @has_charged and move == :charge {
-    @has_charged
-      and @wave.swaps == old @wave.swaps
-      and @calves() == max(0, old @calves() - joins_broken(@wave))
-  }
-
-  // It scores 10 for each wolf turned back, plus the wall, and 50 for each calf if it brings dawn.
-  claim if not old @has_charged and move == :charge {
-    @score()
-      == old @score()
-        + 10 * wolves_turned(@wave)
-        + wall_of(@wave.herd()).sum()
-        + (if @stage() == :dawn { 50 * @calves() } else { 0 })
-  }
-
-  // No move spends a hint while the ring holds and no safe ring is stronger.
-  claim if @hints_left < old @hints_left {
-    not would_hold(old @wave.herd(), @wave.packs)
-      or not is_best(@wave.opening, @wave.packs, old @wave.swaps)
-  }
-
-  // A wave's first hint moves nothing, and its second leaves a ring that holds. Each costs one. A
-  // needless one changes nothing.
-  claim if not old @has_charged
-      and move == :hint
-      and (old @hints_left > 0 or old @help == :swaps)
-      and not old @is_hint_needless() {
-    match old @help {
-      :nothing => @help == :words and @hints_left == old @hints_left - 1 and @wave == old @wave
-      :words => @help == :swaps and @hints_left == old @hints_left - 1 and @wave.holds()
-      :swaps => @help == :swaps and @hints_left == old @hints_left and @wave.holds()
-    }
+  // A wave's first hint moves nothing, and its second leaves a ring that holds, as does showing
+  // that again. Any other hint changes nothing.
+  claim if is_paid_for and old @help == :nothing {
+    @help == :words and @wave == old @wave
+  } else if is_paid_for or (is_asking and old @help == :swaps) {
+    @help == :swaps and @wave.holds()
   } else {
-    @help == old @help and @hints_left == old @hints_left and (move != :hint or @wave == old @wave)
+    @help == old @help and (move != :hint or @wave == old @wave)
   }
 
   if @has_charged { return }
   match move {
-    :swap(swap) => @wave.swap(swap)
-    :undo => @wave.undo()
-    :take_back(at) => @wave.take_back(at)
     :hint => @take_hint()
     :charge => {
       @reports.push(report_on(@wave))
       @has_charged = true
     }
+    else => @wave.play(move)
   }
+}
+
+// A wave has two hints to sell, and neither while the ring holds and no safe ring is stronger.
+spec fn Night.would_pay_for_hint(self) -> Bool {
+  @help != :swaps
+    and @hints_left > 0
+    and not (would_hold(@wave.herd(), @wave.packs)
+      and is_best(@wave.opening, @wave.packs, @wave.swaps))
 }
 
 // Swaps that were paid for once can be shown again for nothing.

@@ -14,8 +14,8 @@ test "where one join holds and the next breaks, only the oxen at the first rest"
   var wave = wave_at([0, 1])
 
   // LAST wraps across join 0, and ends there.
-  wave.swap(Swap { first: 0, second: 6 })
-  wave.swap(Swap { first: 2, second: 7 })
+  wave.play(:swap(Swap { first: 0, second: 6 }))
+  wave.play(:swap(Swap { first: 2, second: 7 }))
   expect spell(wave.herd()) == "STHREDGNMPLA OEEIAT" and wave.held().map(it => it.join) == [0]
   expect spell(rested(wave)) == "OEHREDGNMPLA EIATST"
 }

@@ -81,25 +81,6 @@ pub fn Wave.as_opened(self) -> Wave {
   @with_swaps([])
 }
 
-pub fn Wave.swap(edit self, swap: Swap) {
-  claim is_same_attack(self, old self)
-  claim if old @swaps.size < max_swaps and swap.first != swap.second {
-    @swaps == old @swaps + [swap] and @herd().oxen == traded(old @herd().oxen, swap)
-  } else {
-    @swaps == old @swaps
-  }
-
-  if @swaps_left() > 0 and swap.first != swap.second { @swaps.push(swap) }
-}
-
-pub fn Wave.undo(edit self) {
-  claim is_same_attack(self, old self)
-  claim @swaps == (old @swaps)[..max(0, old @swaps.size - 1)]
-  claim if old @swaps.last() is some(last) { traded(@herd().oxen, last) == old @herd().oxen }
-
-  _ = @swaps.pop()
-}
-
 // The two oxen of the swap at this position, as they stood when it was made.
 pub fn Wave.oxen_of(self, at: Int) -> (Ox, Ox) {
   require 0 <= at < @swaps.size
@@ -128,7 +109,7 @@ pub fn Wave.can_take_back(self, at: Int) -> Bool {
 }
 
 // Whether the swap at this position has been taken back, and nothing else has been disturbed.
-pub spec fn is_taken_back(before: Wave, after: Wave, at: Int) -> Bool {
+spec fn is_taken_back(before: Wave, after: Wave, at: Int) -> Bool {
   swap = before.swaps.get(at) else return false
   (first, second) = before.oxen_of(at)
   after.swaps == before.swaps[..at] + before.swaps[at + 1..]
@@ -139,16 +120,49 @@ pub spec fn is_taken_back(before: Wave, after: Wave, at: Int) -> Bool {
     }
 }
 
-pub fn Wave.take_back(edit self, at: Int) {
-  claim is_same_attack(self, old self)
-  claim if old @can_take_back(at) { is_taken_back(old self, self, at) } else { self == old self }
+// Everything that the player can do to a wave. `at` counts the swaps that stand, from 0.
+pub type Move = swap(Swap) | undo | take_back(at: Int) | hint | charge
 
-  // The player is never left with a swap that they didn't make.
-  claim every kept in 0..@swaps.size {
-    any made in 0..old @swaps.size { @oxen_of(kept) == old @oxen_of(made) }
+// Whether the move has done just what it should to the ring, in the night or in practice.
+pub spec fn is_played(before: Wave, after: Wave, move: Move) -> Bool {
+  match move {
+    :swap(swap) => if before.swaps.size < 2 and swap.first != swap.second {
+      after.swaps == before.swaps + [swap] and after.herd().oxen == traded(before.herd().oxen, swap)
+    } else {
+      after == before
+    }
+    :undo => after.swaps == before.swaps[..max(0, before.swaps.size - 1)]
+    :take_back(at) => if before.can_take_back(at) {
+      is_taken_back(before, after, at)
+    } else {
+      after == before
+    }
+    :hint | :charge => after == before
+  }
+}
+
+// A wave doesn't know of hints, or whether it has charged, so it leaves those to its caller.
+pub fn Wave.play(edit self, move: Move) {
+  claim is_same_attack(self, old self) and is_played(old self, self, move)
+
+  // Undo puts the last swap's oxen back.
+  claim if move == :undo and old @swaps.last() is some(last) {
+    traded(@herd().oxen, last) == old @herd().oxen
   }
 
-  if @can_take_back(at) { @swaps.remove(at) }
+  // Take back never leaves the player with a swap that they didn't make.
+  claim if move is :take_back(_) {
+    every kept in 0..@swaps.size {
+      any made in 0..old @swaps.size { @oxen_of(kept) == old @oxen_of(made) }
+    }
+  }
+
+  match move {
+    :swap(swap) => if @swaps_left() > 0 and swap.first != swap.second { @swaps.push(swap) }
+    :undo => _ = @swaps.pop()
+    :take_back(at) => if @can_take_back(at) { @swaps.remove(at) }
+    :hint | :charge => {}
+  }
 }
 
 pub fn Wave.play_answer(edit self) {

@@ -3,11 +3,11 @@ import ./testing/waves { bare_herd, stared, wave_at }
 
 test "there are two swaps, and undo gives one back" {
   var wave = wave_at([0])
-  wave.swap(Swap { first: 4, second: 4 })
+  wave.play(:swap(Swap { first: 4, second: 4 }))
   expect wave.swaps_left() == 2
-  for second in 1..=3 { wave.swap(Swap { first: 0, second }) }
+  for second in 1..=3 { wave.play(:swap(Swap { first: 0, second })) }
   expect spell(wave.herd()) == "NGTREDSHMPLA OEEIAT"
-  wave.undo()
+  wave.play(:undo)
   expect spell(wave.herd()) == "TGNREDSHMPLA OEEIAT" and wave.swaps_left() == 1
 }
 
@@ -15,22 +15,22 @@ test "either swap can be taken back, and the other still stands" {
   (at, ring) = each((0, "GTAREDSHMPLN OEEIAT"), (1, "STNREDGHMPLA OEEIAT"))
   var wave = wave_at([0])
   wave.play_answer()
-  for missing in [-1, 2] { wave.take_back(missing) }
-  wave.take_back(at)
+  for missing in [-1, 2] { wave.play(:take_back(missing)) }
+  wave.play(:take_back(at))
   expect spell(wave.herd()) == ring and wave.swaps == [stared[1 - at]]
 }
 
 test "the first swap can't be taken back while the second has moved one of its oxen" {
   (first, second) = each((0, 2), (2, 0), (1, 2), (2, 1), (0, 1), (1, 0))
   var wave = wave_at([0])
-  wave.swap(Swap { first: 0, second: 1 })
-  wave.swap(Swap { first, second })
+  wave.play(:swap(Swap { first: 0, second: 1 }))
+  wave.play(:swap(Swap { first, second }))
   before = copy wave
-  wave.take_back(0)
+  wave.play(:take_back(0))
   expect wave == before
-  wave.take_back(1)
+  wave.play(:take_back(1))
   expect spell(wave.herd()) == "TGNREDSHMPLA OEEIAT"
-  wave.take_back(0)
+  wave.play(:take_back(0))
   expect wave == wave_at([0])
 }
 
