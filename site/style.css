@@ -19,6 +19,13 @@ button:not(.primary, .danger, .plain):enabled:hover { background: #314a8a; }
 html, main, input:not([type="radio"]) { background: #0b1433; }
 li { margin: 0; }
 
+/* Whatever stands for a word is given its --hue, from ribbons.hue_of. */
+.word { --word-color: hsl(var(--hue) 55% 38%); }
+
+/* The buttons of a turn, or of a link's card, are tall enough for a thumb. */
+:is(.turn, .invitation) button:not([role="tab"]) { min-height: 2.6rem; }
+:is(.turn, .invitation) > button { width: 100%; }
+
 @media (prefers-reduced-motion: reduce) {
   * { animation-duration: 0s !important; animation-delay: 0s !important; transition: none !important; }
 }

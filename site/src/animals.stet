@@ -6,7 +6,7 @@ view Mirrored(children: view()) {
   <g transform="scale(-1 1)">children()</g>
 }
 
-pub view OxFigure(letter: u8, is_asleep: Bool = false) {
+pub view OxFigure(letter: Str, is_asleep: Bool = false) {
   <ellipse cy="42" rx="42" ry="8" fill="#1b2c55" opacity="0.2"/>
   <Mirrored>
     <rect x="11" y="28" width="12" height="14" fill="#e4d8bf"/>
@@ -40,7 +40,7 @@ pub view OxFigure(letter: u8, is_asleep: Bool = false) {
       <circle cx="8.2" cy="-18.6" r="1.8" fill="#140c08"/>
     }
   </Mirrored>
-  <text class="letter" y="31">"{Char(letter)}"</text>
+  <text class="letter" y="31">{letter}</text>
 }
 
 pub view CalfFigure() {

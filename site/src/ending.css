@@ -11,7 +11,7 @@ li {
 
 li, small { color: white; }
 li.broken { background: var(--breaks); }
-button { flex: 1 0 auto; min-height: 2.6rem; }
+button { flex: 1 0 auto; }
 .row { --gap: 0.4rem; }
 
 p { display: flex; align-items: baseline; justify-content: space-between; margin: 0; }

@@ -37,11 +37,9 @@ pub view Ending() {
   </p>
   <ol aria-label="Points for each wave">
     for index, report in game.tonight.reports key index {
-      <li class.broken={report.broken > 0}>
+      <li class.broken={not report.has_held()}>
         <b>"+{report.points()}"</b>
-        <small>
-          if report.broken > 0 { "broke" } else { "held" }
-        </small>
+        <small>{phrases.held_or_broke(report.has_held())}</small>
       </li>
     }
   </ol>

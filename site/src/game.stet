@@ -67,7 +67,7 @@ pub var carried: Carry? = none
 
 pub live drop_place = if @carried is some(carry) { geometry.place_near(carry.to) } else { none }
 
-pub fn letter_at(place: Place) -> Text { "{Char(@standing.oxen[place].letter)}" }
+pub fn letter_at(place: Place) -> Text { @standing.oxen[place].initial() }
 
 pub fn is_marked(place: Place) -> Bool { @is_viewing and @shown.has_moved(place) }
 

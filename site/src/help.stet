@@ -56,11 +56,12 @@ view Example() {
         width={360 - start * 120}
         height="28"
         rx="14"
-        fill="hsl({hue_of(word)} 55% 38%)"
+        class="word"
+        style.--hue="{hue_of(word)}"
       />
       <text x={180 + start * 60} y={-64 - start * 34}>{word}</text>
     }
-    for place, letter in "HEAT".bytes key place {
+    for place, letter in ["H", "E", "A", "T"] key place {
       <g transform="translate({place * 120} 0)"><OxFigure letter={letter}/></g>
     }
     for join, strength in [1, 2, 2] key join {

@@ -30,6 +30,8 @@ pub table Ox | title: Str | letter: u8 {
 
 pub Ox is Json
 
+pub fn Ox.initial(self) -> Text { "{Char(@letter)}" }
+
 pub fn is_worn_once(letter: u8) -> Bool { Ox.all.count(ox => ox.letter == letter) == 1 }
 
 // A place in the ring, counted clockwise from the top.

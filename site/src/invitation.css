@@ -3,4 +3,3 @@
 h2 { margin: 0; outline: none; color: var(--gold); font-family: var(--font-heading); font-size: 1.6rem; }
 .squares { font-size: 1.3rem; }
 strong { font-family: var(--font-heading); font-size: 2.2rem; }
-button { width: 100%; min-height: 2.6rem; }

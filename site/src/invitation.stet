@@ -31,7 +31,7 @@ pub view Card(invitation: Invitation) {
 }
 
 view Result(played: Night) {
-  outcomes = played.reports.map(report => if report.broken > 0 { "broke" } else { "held" })
+  outcomes = played.reports.map(report => phrases.held_or_broke(report.has_held()))
 
   <p class="squares" role="img" aria-label={outcomes.join(", ")}>{phrases.squares(played)}</p>
   <strong>"{played.score()} points"</strong>

@@ -23,7 +23,7 @@ pub fn entries(night: Night) -> List<Entry> {
 
   List.filled_by(night.reports.size, at => Entry {
     number: at + 1,
-    has_held: night.reports[at].broken == 0,
+    has_held: night.reports[at].has_held(),
     points: night.reports[at].points(),
     wall: night.reports[at].wall,
     best_wall: best_wall_in(night, at + 1),

@@ -3,6 +3,7 @@ import extra/data_table
 import widgets/dialog
 import ./game
 import ./journal { Entry }
+import ./phrases
 
 // The table's code is large, so it's fetched once the page has opened.
 pub lazy view JournalSheet(on.close) {
@@ -44,9 +45,7 @@ view Cell(entry: Entry, field: Str, on.choose) {
     "wave" => <button class="small" disabled={entry.best_wall is none} on.click={on.choose()}>
       "Wave {entry.number}"
     </button>
-    "has_held" => <b class.held={entry.has_held}>
-      if entry.has_held { "held" } else { "broke" }
-    </b>
+    "has_held" => <b class.held={entry.has_held}>{phrases.held_or_broke(entry.has_held)}</b>
     "points" => "{entry.points}"
     else => if entry.best_wall is some(best) { "{entry.wall}, best {best}" } else { "Not recorded" }
   }

@@ -18,7 +18,6 @@ p { margin: 0; }
 /* The strip's height changes with its words, so it goes below, and the tabs keep still. */
 .views { order: -1; }
 .views :global([role="tab"]) { flex: 1; background: none; }
-.views > button { width: 100%; min-height: 2.6rem; }
 
 /* The three names have to fit without scrolling, so they close up, and then wrap if they must. */
 @media (max-width: 24rem) {

@@ -41,6 +41,8 @@ table hints_spent_on(help: Help) -> Int {
 pub data Report { held: u8, broken: u8, wolves_turned: u8, wall: u32 }
 pub Report is Json
 
+pub fn Report.has_held(self) -> Bool { @broken == 0 }
+
 pub fn Report.points(self) -> Int { Int(@wolves_turned) * points_per_wolf + @wall }
 
 // The ring of an earlier wave is gone, so this is all that can be asked of its report.

@@ -10,8 +10,6 @@ p { margin: 0; }
 .row { --gap: 0.4rem; }
 .lesson { color: var(--pale); }
 .row .primary { flex: 1; }
-button { min-height: 2.6rem; }
-.turn > button, #try-again { width: 100%; }
 
 /* A screen reader only watches a status that isn't hidden, so this leaves the flow instead. */
 .no-hint:empty { position: absolute; }

@@ -15,7 +15,7 @@ fn in_prose(items: [Text]) -> Text {
 }
 
 pub fn join_name(standing: Herd, join: Join) -> Text {
-  "{Char(standing.oxen[join].letter)}–{Char(standing.oxen[next_place(join)].letter)}"
+  "{standing.oxen[join].initial()}–{standing.oxen[next_place(join)].initial()}"
 }
 
 // Whether the charge is to come, has come, or is only imagined.
@@ -28,6 +28,10 @@ pub table verdict(is_held: Bool, tense: Tense) -> Str {
   false | :did   => "Broke"
   true  | :would => "Would hold"
   false | :would => "Would break"
+}
+
+pub fn held_or_broke(has_held: Bool) -> Text {
+  if has_held { "held" } else { "broke" }
 }
 
 pub fn headline(night: Night) -> Text {
@@ -82,14 +86,14 @@ fn next_step(wave: Wave, picked: Place?) -> Text {
 fn outcome(night: Night) -> Text {
   report = night.reports.last() else return ""
   var text = "You scored {points_earned(report)}."
-  if report.broken > 0 {
+  if not report.has_held() {
     text.add(" {Int(report.broken).with_noun("calf", "calves")} bolted into the dark.")
   }
 
   (standing, tired) = (night.wave.herd(), resting.tired(night.wave))
   if tired.is_empty() { return text }
-  going = tired.map(place => "{Char(standing.oxen[place].letter)}")
-  coming = standing.resting()[..tired.size].map(ox => "{Char(ox.letter)}")
+  going = tired.map(place => standing.oxen[place].initial())
+  coming = standing.resting()[..tired.size].map(ox => ox.initial())
   "{text} Now {in_prose(going)} must rest, and {in_prose(coming)} step out."
 }
 
@@ -125,7 +129,7 @@ pub fn lesson(wave: Wave) -> Text {
 
 pub fn swap_name(wave: Wave, at: Int) -> Text {
   (first, second) = wave.oxen_of(at)
-  "{first.title} ({Char(first.letter)}) and {second.title} ({Char(second.letter)})"
+  "{first.title} ({first.initial()}) and {second.title} ({second.initial()})"
 }
 
 // Names the oxen of each swap as they stood when it was made.
@@ -140,7 +144,7 @@ pub fn swaps_made(wave: Wave) -> Text {
 }
 
 pub fn squares(night: Night) -> Text {
-  night.reports.map(report => if report.broken > 0 { "🟥" } else { "🟩" }).join("")
+  night.reports.map(report => if report.has_held() { "🟩" } else { "🟥" }).join("")
 }
 
 pub fn to_share(night: Night, page_address: Str) -> Text {

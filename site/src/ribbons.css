@@ -1,4 +1,4 @@
-.ribbon { animation: appear 0.4s 0.2s backwards; }
+.ribbon { color: var(--word-color); animation: appear 0.4s 0.2s backwards; }
 
 text {
   fill: white;

@@ -44,7 +44,7 @@ view Band(ribbon: Ribbon, width: F64) {
   path = if is_low { arc(to, from, radius) } else { arc(from, to, radius) }
   id = start * ring_size + word.size
 
-  <g class="ribbon" style.color="hsl({hue_of(word)} 55% 38%)">
+  <g class="ribbon word" style.--hue="{hue_of(word)}">
     <path id="ribbon-{id}" d={path} fill="none" stroke="currentColor" stroke-width={half * 2.0}/>
     <polygon points={tip.map(corner => corner.pair()).join(" ")} fill="currentColor"/>
     <text font-size={width * 0.74} dy="0.36em">

@@ -87,7 +87,7 @@ view Adult(ox: Ox) {
     style.translate="{at.x}px {at.y}px"
   >
     if is_picked or is_marked { <circle class="halo" r="50"/> }
-    <OxFigure letter={ox.letter} is_asleep={index >= ring_size}/>
+    <OxFigure letter={ox.initial()} is_asleep={index >= ring_size}/>
   </g>
 }
 
@@ -95,7 +95,7 @@ view Adult(ox: Ox) {
 view Carried() {
   if game.carried is some(carry) {
     <g class="carried" transform="translate({carry.to.x} {carry.to.y}) scale(1.1)">
-      <OxFigure letter={game.standing.oxen[carry.from].letter}/>
+      <OxFigure letter={game.letter_at(carry.from)}/>
     </g>
   }
 }

@@ -35,7 +35,7 @@ button[aria-pressed="true"] { background: var(--gold); translate: 0 -4px; }
 .threat.held { background: var(--holds); }
 
 ul { display: flex; flex-wrap: wrap; gap: 0.3rem; margin: 0; padding: 0; list-style: none; }
-li { padding: 0.1rem 0.6rem; border-radius: 1rem; color: white; font-size: 0.78rem; font-weight: 700; letter-spacing: 0.06em; }
+li { padding: 0.1rem 0.6rem; border-radius: 1rem; background: var(--word-color); color: white; font-size: 0.78rem; font-weight: 700; letter-spacing: 0.06em; }
 
 @media (max-width: 56rem) {
   section.card { padding-block: 0.5rem; }

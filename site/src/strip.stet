@@ -29,7 +29,7 @@ pub view Strip() {
       <ul aria-label="Words in the ring">
         for reading in game.readings.sorted_by(it => (it.start - @first).floor_mod(ring_size))
             key reading {
-          <li style.background-color="hsl({hue_of(reading.word)} 55% 38%)">{reading.word}</li>
+          <li class="word" style.--hue="{hue_of(reading.word)}">{reading.word}</li>
         }
       </ul>
     }

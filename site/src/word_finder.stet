@@ -34,7 +34,7 @@ pub view WordFinder(on.close) {
           placeholder="TE"
           value={edit @typed}
         />
-        <small>"The oxen wear {Ox.all.map(ox => "{Char(ox.letter)}").join(" ")}."</small>
+        <small>"The oxen wear {Ox.all.map(ox => ox.initial()).join(" ")}."</small>
       </label>
       <p role="status">{summary(@letters, @found.size)}</p>
       <ul tabindex="0" aria-label="Matching words">
