@@ -1,5 +1,6 @@
 import widgets/dialog
 import widgets/toasts
+import ./address
 import ./copying { BrowserCopier, Copier }
 import ./game
 import ./invitation { Card }
@@ -8,6 +9,7 @@ import ./looking { Banner, LookingBack }
 import ./masthead { Masthead }
 import ./panel { PracticeTurn, Tally, Turn }
 import ./places { Places }
+import ./saving
 import ./scene { Scene }
 import ./sky { Sky }
 import ./sound
@@ -31,7 +33,7 @@ view Page() {
     <header><Masthead/></header>
 
     // The player's own night may be the one in the link, so its ring would give the link's away.
-    if game.is_card_showing and game.invitation is some(invitation) {
+    if game.is_card_showing and address.invitation is some(invitation) {
       <Card invitation={invitation}/>
     } else {
       <Board/>

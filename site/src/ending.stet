@@ -6,9 +6,10 @@ import ./copying { Copier }
 import ./game
 import ./masthead
 import ./phrases
+import ./saving
 
 fn replay() {
-  game.start(game.tonight.season, game.tonight.number)
+  game.start(saving.tonight.season, saving.tonight.number)
   Window.focus("place-0")
 }
 
@@ -20,7 +21,7 @@ pub view Ending() {
     skip if running
 
     path = router.url.cut('#').0.cut('?').0
-    lines = phrases.to_share(game.tonight, "{window.origin}{path}")
+    lines = phrases.to_share(saving.tonight, "{window.origin}{path}")
     if await Copier.write(lines) is :copied {
       toasts.show("Copied. Send it to a friend!", kind: :success)
     } else {
@@ -32,11 +33,11 @@ pub view Ending() {
   }
 
   <p>
-    <strong>"{game.tonight.score()} points"</strong>
-    if game.best_in(game.tonight.season) is some(best) { <span>"Your best is {best}"</span> }
+    <strong>"{saving.tonight.score()} points"</strong>
+    if saving.best_in(saving.tonight.season) is some(best) { <span>"Your best is {best}"</span> }
   </p>
   <ol aria-label="Points for each wave">
-    for index, report in game.tonight.reports key index {
+    for index, report in saving.tonight.reports key index {
       <li class.broken={not report.has_held()}>
         <b>"+{report.points()}"</b>
         <small>{phrases.held_or_broke(report.has_held())}</small>

@@ -1,6 +1,7 @@
 // The shortcuts that work anywhere on the page.
 import widgets/shortcuts { Command }
 import ./game
+import ./hand
 
 pub type Shortcut = undo | put_back
 
@@ -15,6 +16,6 @@ pub fn press(event: KeyEvent) {
   shortcut = @listener.press(event, commands) else return
   match shortcut {
     :undo => game.play(:undo)
-    :put_back => game.put_back()
+    :put_back => hand.put_back()
   }
 }

@@ -1,9 +1,11 @@
 // The title, and the buttons that open each dialog.
 import icons { Icon }
+import ./address
 import ./game
 import ./help { Help }
 import ./journal_sheet { JournalSheet }
 import ./new_night { NewNight }
+import ./saving
 import ./sound
 import ./word_finder { WordFinder }
 
@@ -15,7 +17,7 @@ pub fn open(sheet: Sheet) { @showing = sheet }
 
 // A dialog mustn't hide the card of a link that has just been opened.
 task make_way {
-  restart on game.invitation
+  restart on address.invitation
 
   @showing = none
 }
@@ -45,10 +47,10 @@ pub view Masthead() {
       <Icon name={if sound.is_on { icons.volume_2 } else { icons.volume_x }}/>
     </button>
   </div>
-  if game.is_link_unreadable {
+  if address.is_link_unreadable {
     <p class="warning" role="alert">"That link couldn't be read."</p>
   }
-  if game.is_night_unreadable {
+  if saving.is_night_unreadable {
     <p class="warning" role="alert">"Your saved night couldn't be read, so this is a new one."</p>
   }
   if @showing is some(sheet) {

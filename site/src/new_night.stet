@@ -2,9 +2,10 @@
 import widgets/dialog
 import ./game
 import ./night { NightNumber, Season, last_number }
+import ./saving
 
 pub view NewNight(on.close, on.begin) {
-  var season = game.tonight.season
+  var season = saving.tonight.season
   var number: NightNumber? = none
 
   fn begin() {
@@ -30,11 +31,13 @@ pub view NewNight(on.close, on.begin) {
               <b>{choice.title}</b>
               <small>"{choice.waves} waves, {choice.calves} calves, {choice.hints} hints"</small>
             </span>
-            if game.best_in(choice) is some(best) { <span class="badge">"Best {best}"</span> }
+            if saving.best_in(choice) is some(best) { <span class="badge">"Best {best}"</span> }
           </label>
         }
       </div>
-      if game.are_scores_unreadable { <p class="warning">"Your best scores couldn't be read."</p> }
+      if saving.are_scores_unreadable {
+        <p class="warning">"Your best scores couldn't be read."</p>
+      }
       <label>
         "Night number"
         <input
@@ -55,7 +58,7 @@ pub view NewNight(on.close, on.begin) {
 }
 
 pub view GivingUp() {
-  if game.tonight.is_under_way() {
+  if saving.tonight.is_under_way() {
     <p class="warning">"This gives up the night that you're playing."</p>
   }
 }

@@ -1,38 +1,43 @@
 // The cards beside the ring, which say how the night stands and what to do next.
 import icons { Icon }
 import widgets/dialog
+import ./address
 import ./ending { Ending }
 import ./fairness { Pack, max_swaps }
 import ./game
+import ./hand
 import ./journal { Practice }
 import ./phrases { Tense }
+import ./saving
 import ./swap_list { SwapList }
 import ./wall { words_across }
 
 pub view Tally() {
   <dl class="tally card">
-    <div><dt>"Wave"</dt><dd>"{game.tonight.wave_number()} of {game.tonight.season.waves}"</dd></div>
-    <div><dt>"Calves"</dt><dd>"{game.tonight.calves()}"</dd></div>
+    <div>
+      <dt>"Wave"</dt><dd>"{saving.tonight.wave_number()} of {saving.tonight.season.waves}"</dd>
+    </div>
+    <div><dt>"Calves"</dt><dd>"{saving.tonight.calves()}"</dd></div>
     <div><dt>"Wall"</dt><dd>"{game.strengths.sum()}"</dd></div>
-    <div><dt>"Score"</dt><dd>"{game.tonight.score()}"</dd></div>
+    <div><dt>"Score"</dt><dd>"{saving.tonight.score()}"</dd></div>
   </dl>
 }
 
 pub view Turn() {
   <section class="turn card stack">
     <div role="status">
-      <h2>{phrases.headline(game.tonight)}</h2>
-      <p>{phrases.advice(game.tonight, game.picked)}</p>
+      <h2>{phrases.headline(saving.tonight)}</h2>
+      <p>{phrases.advice(saving.tonight, hand.picked)}</p>
     </div>
-    if game.tonight.is_over() {
+    if saving.tonight.is_over() {
       // A lost night has its lesson in the advice.
-      if game.tonight.stage() == :dawn { <Lesson/> }
+      if saving.tonight.stage() == :dawn { <Lesson/> }
 
       // Another tab can put one finished night in the place of another.
-      <Ending key={game.tonight}/>
+      <Ending key={saving.tonight}/>
     } else {
       <Packs tense={if game.has_charged { :did } else { :will }}/>
-      if game.tonight.has_charged { <Aftermath/> } else { <Planning/> }
+      if saving.tonight.has_charged { <Aftermath/> } else { <Planning/> }
     }
   </section>
 }
@@ -85,21 +90,21 @@ action charge() {
 
 // If another tab moves on, or a link is opened, the question would be about a ring that's gone.
 task withdraw_question {
-  restart on game.tonight, game.invitation
+  restart on saving.tonight, address.invitation
 
   charge.stop()
 }
 
 fn ask_for_hint() {
   game.ask_for_hint()
-  if not game.tonight.can_hint() { Window.focus("moves") }
+  if not saving.tonight.can_hint() { Window.focus("moves") }
 }
 
 // Some buttons change under the pointer, so the second half of a double click is ignored.
 view Planning() {
-  if game.tonight.help == :words {
+  if saving.tonight.help == :words {
     <p class="hint">
-      "From the ring as this wave found it, try for {phrases.answer_words(game.tonight.wave)}."
+      "From the ring as this wave found it, try for {phrases.answer_words(saving.tonight.wave)}."
     </p>
   }
   <div class="no-hint" role="status">
@@ -112,10 +117,10 @@ view Planning() {
   </div>
   <Moves>
     <button
-      disabled={not game.tonight.can_hint()}
+      disabled={not saving.tonight.can_hint()}
       on.click={if event.click_count < 2 { ask_for_hint() }}
     >
-      <Icon name={icons.lightbulb}/>{phrases.hint_label(game.tonight)}
+      <Icon name={icons.lightbulb}/>{phrases.hint_label(saving.tonight)}
     </button>
     <button class="primary" on.click={if event.click_count < 2 { charge() }}>
       "Stand firm"
@@ -170,7 +175,7 @@ pub view PracticeTurn(practice: Practice) {
   <section class="turn card stack">
     <div role="status">
       <h2>{phrases.wave_headline(practice.wave, practice.has_charged)}</h2>
-      <p>{phrases.practice_advice(practice, game.picked)}</p>
+      <p>{phrases.practice_advice(practice, hand.picked)}</p>
     </div>
     <Packs tense={if practice.has_charged { :did } else { :will }}/>
     if practice.has_charged {

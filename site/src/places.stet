@@ -4,6 +4,7 @@ import page
 import extra/sortable/dragging
 import ./game
 import ./geometry { Point, scene_size }
+import ./hand
 import ./herd { Place, ring_size }
 
 fn percent(coordinate: F64) -> F64 { 50.0 + 100.0 * coordinate / scene_size }
@@ -46,7 +47,7 @@ pub view Places() {
     on.lift: lift(value),
     on.follow: follow(),
     on.drop: drop(),
-    on.cancel: game.put_back(),
+    on.cancel: hand.put_back(),
   )
 
   // The movement that lifts an ox isn't also sent to on.follow, and a quick flick has no other.
@@ -56,7 +57,7 @@ pub view Places() {
   }
 
   fn follow() {
-    if in_scene(@drag.pointer) is some(point) { game.carry_to(point) }
+    if in_scene(@drag.pointer) is some(point) { hand.carry_to(point) }
   }
 
   // A scroll or a resize moves the ring under a pointer that's still.
@@ -78,9 +79,9 @@ pub view Places() {
       <button
         id="place-{place}"
         class="plain"
-        class.target={game.drop_place == place}
+        class.target={hand.drop_place == place}
         aria-label={label_of(place)}
-        aria-pressed={game.picked == place}
+        aria-pressed={hand.picked == place}
         disabled={game.is_locked}
         style.left="{percent(at.x)}%"
         style.top="{percent(at.y)}%"

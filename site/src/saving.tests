@@ -1,12 +1,11 @@
 import json
-import test_tabs { css }
-import ./herd { Swap }
-import ./measure { wall_of }
-import ./night { Night }
+import test_tabs { css, open_tab }
+import ./herd { Swap, ring_size }
+import ./measure { readings_of, wall_of }
 import ./phrases
 import ./ranking { at_best }
-import ./testing/night_26 { opening_ring }
-import ./testing/playing { lose }
+import ./testing/night_26 { opening_ring, tea_ring }
+import ./testing/playing { lose, swap }
 import ./testing/reading { drawn_ring, tally }
 import ./testing/saves {
   before_journal, charged, first_dawn, open_saved, planning, start_of_21, start_of_26,
@@ -19,6 +18,28 @@ const dawn: Text = first_dawn.replace(`"wall":22}]`, `"wall":24}]`)
 fn summary(saved: Str) -> Text {
   night = json.decode<Night>(saved)
   "{night.stage().name}, wave {night.wave_number()}, {night.calves()} calves, {night.score()} points"
+}
+
+test "a reload keeps the night, and doesn't give a swap back" with test_tabs {
+  tab = open_tab("/")
+  swap(tab, 9, 10)
+  tab.reload()
+  expect drawn_ring(tab) == tea_ring and tab.is_visible("1 swap left")
+  tab.click("Undo")
+  expect drawn_ring(tab) == opening_ring
+}
+
+test "a newcomer's first night opens with words that overlap, and a word that wraps" {
+  opening = Night(:autumn, first_night).wave.opening
+  expect wall_of(opening).any(strength => strength >= 2)
+  expect readings_of(opening).any(it => it.start + it.word.size > ring_size)
+}
+
+test "a saved night is refused if it has an ox twice, or wolves at a strong join" {
+  text = json.encode(Night(:autumn, first_night))
+  expect json.try_decode<Night>(text) == Night(:autumn, first_night)
+  expect json.try_decode<Night>(text.replace("hilda", "olaf")) is none
+  expect json.try_decode<Night>(text.replace(`"join":7`, `"join":9`)) is none
 }
 
 test "nights that were saved by the first version still load, if they fit the list" {
@@ -66,9 +87,9 @@ test "a saved night is refused if it goes on past dawn, or past its last calf" {
   )
 
   first = `"held":1,"broken":0,"wolves_turned":1`
-  saved = each(planning, charged, dawn[..])
-  expect loads_with(saved, first, `"held":0,"broken":2,"wolves_turned":0`)
-  expect not loads_with(saved, first, `"held":0,"broken":3,"wolves_turned":0`)
+  text = each(planning, charged, dawn[..])
+  expect loads_with(text, first, `"held":0,"broken":2,"wolves_turned":0`)
+  expect not loads_with(text, first, `"held":0,"broken":3,"wolves_turned":0`)
 }
 
 test "a saved night is refused if no wave could have left one of its reports" {
@@ -193,11 +214,11 @@ test "an earlier wave that no longer fits is forgotten, and the night goes on" {
     night.next_wave()
   }
 
-  saved = json.encode(night)
-  expect recorded(json.decode<Night>(saved)) == [1, 2]
+  text = json.encode(night)
+  expect recorded(json.decode<Night>(text)) == [1, 2]
   (before, after) = each(
     (`"join":7,"wolves":1`, `"join":9,"wolves":1`),
     (`"wolves_turned":1,"wall":12`, `"wolves_turned":1,"wall":11`),
   )
-  expect recorded(json.decode<Night>(saved.replace(before, after))) == [2]
+  expect recorded(json.decode<Night>(text.replace(before, after))) == [2]
 }

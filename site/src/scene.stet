@@ -3,6 +3,7 @@ import ./animals { CalfFigure, OxFigure, WolfFigure }
 import ./fairness { Pack }
 import ./game
 import ./geometry { Point, join_point, ring_radius, scene_size }
+import ./hand
 import ./herd { Ox, ring_size }
 import ./ribbons { Ribbons }
 import ./wall { Join }
@@ -73,7 +74,7 @@ fn point_of(index: Int) -> Point {
 
 view Adult(ox: Ox) {
   index = game.standing.oxen.find(ox) else panic("an ox is missing")
-  is_picked = game.picked == index
+  is_picked = hand.picked == index
   is_marked = index < ring_size and game.is_marked(index)
   at = point_of(index)
 
@@ -82,7 +83,7 @@ view Adult(ox: Ox) {
     class.resting={index >= ring_size}
     class.picked={is_picked}
     class.moved={is_marked}
-    class.lifted={game.carried?.from == index}
+    class.lifted={hand.carried?.from == index}
     data-index={index}
     style.translate="{at.x}px {at.y}px"
   >
@@ -93,7 +94,7 @@ view Adult(ox: Ox) {
 
 // A dragged ox is hidden in the ring and drawn here instead, above everything else.
 view Carried() {
-  if game.carried is some(carry) {
+  if hand.carried is some(carry) {
     <g class="carried" transform="translate({carry.to.x} {carry.to.y}) scale(1.1)">
       <OxFigure letter={game.letter_at(carry.from)}/>
     </g>

@@ -2,6 +2,7 @@
 // much easier to find here.
 import ./fairness { Pack }
 import ./game
+import ./hand
 import ./herd { Place, ring_size }
 import ./ribbons { hue_of }
 import ./wall { Join, next_place }
@@ -40,7 +41,7 @@ view Tile(place: Place) {
   <button
     class="plain"
     class.moved={game.is_marked(place)}
-    aria-pressed={game.picked == place}
+    aria-pressed={hand.picked == place}
     disabled={game.is_locked}
     on.click={game.choose(place)}
   >
