@@ -1,6 +1,5 @@
 import widgets/dialog
 import widgets/toasts
-import ./address
 import ./copying { BrowserCopier, Copier }
 import ./game
 import ./invitation { Card }
@@ -9,8 +8,9 @@ import ./looking { Banner, LookingBack }
 import ./masthead { Masthead }
 import ./panel { PracticeTurn, Tally, Turn }
 import ./places { Places }
-import ./saving
 import ./scene { Scene }
+import ./screen
+import ./shown
 import ./sky { Sky }
 import ./sound
 import ./strip { Strip }
@@ -21,41 +21,37 @@ with Copier = BrowserCopier {}
 claim never uses Storage.set except [game.play_tonight, game.next_wave, game.start, sound.toggle]
 
 // The sky hints at morning as the waves pass, but the sun only rises on a herd that held out.
-live dawn = if game.is_dawn {
+live dawn = if shown.is_dawn {
   1.0
 } else {
-  0.2 * F64(game.wave_number - 1) / F64(game.journal_night.season.waves)
+  0.2 * F64(shown.wave_number - 1) / F64(screen.journal_night.season.waves)
 }
 
 view Page() {
-  <main class="dark" class.invited={game.is_card_showing} on.keydown={keys.press(event)}>
+  <main class="dark" class.invited={screen.is_card} on.keydown={keys.press(event)}>
     <Sky dawn={@dawn}/>
     <header><Masthead/></header>
-
-    // The player's own night may be the one in the link, so its ring would give the link's away.
-    if game.is_card_showing and address.invitation is some(invitation) {
-      <Card invitation={invitation}/>
-    } else {
-      <Board/>
-    }
+    if screen.current is :card(invitation) { <Card invitation={invitation}/> } else { <Board/> }
     <dialog.ConfirmDialog/>
     <toasts.ToastList/>
   </main>
 }
 
+// The ring stays drawn from one of these screens to the next, so that its oxen glide.
 view Board() {
   <div class="standing">
-    if game.look is some(look) { <Banner look={look}/> } else { <Tally/> }
+    match screen.current {
+      :looking(look) | :practice(look, _) => <Banner look={look}/>
+      :night | :card(_) => <Tally/>
+    }
   </div>
   <div class="field"><Scene/><Places/></div>
   <div class="side">
     <Strip/>
-    if game.look?.practice is some(practice) {
-      <PracticeTurn practice={practice}/>
-    } else if game.look is some(look) {
-      <LookingBack look={look}/>
-    } else {
-      <Turn/>
+    match screen.current {
+      :looking(look) => <LookingBack look={look}/>
+      :practice(_, practice) => <PracticeTurn practice={practice}/>
+      :night | :card(_) => <Turn/>
     }
   </div>
 }

@@ -1,23 +1,24 @@
 // The dialog that lists a night's waves.
 import extra/data_table
 import widgets/dialog
-import ./game
 import ./journal { Entry }
 import ./phrases
+import ./screen
 
 // The table's code is large, so it's fetched once the page has opened.
 pub lazy view JournalSheet(on.close) {
-  live title = if game.is_friends { "A friend's journal" } else { "Your journal" }
+  live title = if screen.is_friends { "A friend's journal" } else { "Your journal" }
   live columns = [
     data_table.column("wave", "Wave", has_data: false),
     data_table.column("has_held", "Ring", sortable: false),
     data_table.column("points", "Points", sortable: false),
     data_table.column("wall", "Wall", sortable: false),
   ]
-  live waves = data_table.table(journal.entries(game.journal_night), it => "{it.number}", @columns)
+  live waves =
+    data_table.table(journal.entries(screen.journal_night), it => "{it.number}", @columns)
 
   fn choose(number: Int) {
-    game.look_at(number)
+    screen.look_at(number)
     on.close()
     Window.focus("banner")
   }

@@ -1,19 +1,20 @@
 // The cards that take the place of the night's own while a wave is looked back at.
 import widgets/tabs
-import ./game
 import ./journal { Look, Viewpoint }
 import ./panel { Packs, TryAgain }
 import ./phrases
+import ./screen
+import ./shown
 
 pub fn leave() {
-  game.back_to_night()
+  screen.back_to_night()
   Window.focus("journal")
 }
 
 // The button lies where the tally does, so a double click can't go on to make a move in the night.
 pub view Banner(look: Look) {
-  doing = if look.practice is none { "Looking back at" } else { "Practice on" }
-  whose = if game.is_friends { "a friend's " } else { "" }
+  doing = if screen.is_looking { "Looking back at" } else { "Practice on" }
+  whose = if screen.is_friends { "a friend's " } else { "" }
 
   <section class="banner card">
     <h2 id="banner" tabindex="-1">"{doing} {whose}wave {look.number}"</h2>
@@ -28,21 +29,21 @@ pub view LookingBack(look: Look) {
       aria-label="Views of this wave"
       items={Viewpoint.all}
       selected={look.viewpoint}
-      on.select={game.look_from(value)}
+      on.select={screen.look_from(value)}
     >
       view label(viewpoint) { {viewpoint.title} }
     </tabs.Tabs>
     <tabs.Panel id="viewpoints" class="stack">
       <p class="swaps">
-        "A wall of {game.strengths.sum()}."
-        if look.viewpoint != :opened { " {phrases.swaps_made(game.shown)}" }
+        "A wall of {shown.strengths.sum()}."
+        if look.viewpoint != :opened { " {phrases.swaps_made(shown.wave)}" }
       </p>
       <Packs tense={if look.viewpoint == :played { :did } else { :would }}/>
       if look.viewpoint == :played { <p class="lesson">{phrases.lesson(look.played)}</p> }
     </tabs.Panel>
     <TryAgain/>
-    if game.is_friends {
-      <button on.click={game.stop_looking()}>"Back to the card"</button>
+    if screen.is_friends {
+      <button on.click={screen.stop_looking()}>"Back to the card"</button>
     }
   </section>
 }

@@ -1,11 +1,11 @@
 // The title, and the buttons that open each dialog.
 import icons { Icon }
 import ./address
-import ./game
 import ./help { Help }
 import ./journal_sheet { JournalSheet }
 import ./new_night { NewNight }
 import ./saving
+import ./screen
 import ./sound
 import ./word_finder { WordFinder }
 
@@ -24,13 +24,13 @@ task make_way {
 
 pub view Masthead() {
   <h1>"The Musk Ox Ring"</h1>
-  if not game.is_card_showing {
-    <p>"{game.journal_night.season.title} · night {game.journal_night.number}"</p>
+  if not screen.is_card {
+    <p>"{screen.journal_night.season.title} · night {screen.journal_night.number}"</p>
   }
   <div class="tools">
     <button class="small" on.click={open(:help)}><Icon name={icons.book_open}/>"Rules"</button>
     <button class="small" on.click={open(:words)}><Icon name={icons.search}/>"Words"</button>
-    if not game.is_card_showing {
+    if not screen.is_card {
       <button id="journal" class="small" on.click={open(:journal)}>
         <Icon name={icons.notebook_text}/>"Journal"
       </button>

@@ -9,6 +9,8 @@ import ./hand
 import ./journal { Practice }
 import ./phrases { Tense }
 import ./saving
+import ./screen
+import ./shown
 import ./swap_list { SwapList }
 import ./wall { words_across }
 
@@ -18,7 +20,7 @@ pub view Tally() {
       <dt>"Wave"</dt><dd>"{saving.tonight.wave_number()} of {saving.tonight.season.waves}"</dd>
     </div>
     <div><dt>"Calves"</dt><dd>"{saving.tonight.calves()}"</dd></div>
-    <div><dt>"Wall"</dt><dd>"{game.strengths.sum()}"</dd></div>
+    <div><dt>"Wall"</dt><dd>"{shown.strengths.sum()}"</dd></div>
     <div><dt>"Score"</dt><dd>"{saving.tonight.score()}"</dd></div>
   </dl>
 }
@@ -36,7 +38,7 @@ pub view Turn() {
       // Another tab can put one finished night in the place of another.
       <Ending key={saving.tonight}/>
     } else {
-      <Packs tense={if game.has_charged { :did } else { :will }}/>
+      <Packs tense={if shown.has_charged { :did } else { :will }}/>
       if saving.tonight.has_charged { <Aftermath/> } else { <Planning/> }
     }
   </section>
@@ -44,16 +46,16 @@ pub view Turn() {
 
 pub view Packs(tense: Tense) {
   <ul class="packs">
-    for pack in game.packs { <PackRow pack={pack} tense={tense}/> }
+    for pack in shown.packs { <PackRow pack={pack} tense={tense}/> }
   </ul>
 }
 
 view PackRow(pack: Pack, tense: Tense) {
-  across = words_across(game.readings, pack.join)
-  is_held = game.held.has(pack)
+  across = words_across(shown.readings, pack.join)
+  is_held = shown.held.has(pack)
 
   <li class.held={is_held}>
-    <b>{phrases.join_name(game.standing, pack.join)}</b>
+    <b>{phrases.join_name(shown.standing, pack.join)}</b>
     <div>
       <span>
         "{pack.wolves.with_noun("wolf", "wolves")} against {across.size.with_noun("word", "words")}"
@@ -69,7 +71,7 @@ view PackRow(pack: Pack, tense: Tense) {
 action charge() {
   skip if running
 
-  breaking = game.packs.size - game.held.size
+  breaking = shown.packs.size - shown.held.size
   if breaking > 0 {
     title = "{breaking.with_noun("join", "joins")} will break"
     detail = "Each broken join costs a calf."
@@ -140,11 +142,11 @@ view Moves(children: view()) {
 
 fn undo() {
   game.play(:undo)
-  if game.shown.swaps.is_empty() { Window.focus("moves") }
+  if shown.wave.swaps.is_empty() { Window.focus("moves") }
 }
 
 view Undo() {
-  <button disabled={game.shown.swaps_left() == max_swaps} on.click={undo()}>
+  <button disabled={shown.wave.swaps_left() == max_swaps} on.click={undo()}>
     <Icon name={icons.undo_2}/>"Undo"
   </button>
 }
@@ -155,7 +157,7 @@ fn go_on() {
 }
 
 view Lesson() {
-  <p class="lesson">{phrases.lesson(game.shown)}</p>
+  <p class="lesson">{phrases.lesson(shown.wave)}</p>
 }
 
 view Aftermath() {
@@ -195,12 +197,12 @@ pub view PracticeTurn(practice: Practice) {
 }
 
 fn stop_practising() {
-  game.look_from(:played)
+  screen.look_from(:played)
   Window.focus("banner")
 }
 
 fn try_again() {
-  game.try_again()
+  screen.start_practice()
   Window.focus("place-0")
 }
 

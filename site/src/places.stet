@@ -6,6 +6,7 @@ import ./game
 import ./geometry { Point, scene_size }
 import ./hand
 import ./herd { Place, ring_size }
+import ./shown
 
 fn percent(coordinate: F64) -> F64 { 50.0 + 100.0 * coordinate / scene_size }
 
@@ -24,7 +25,7 @@ fn place_for_key(key: Str, from: Place) -> Place? {
   if key is "ArrowLeft" | "ArrowUp" { return (from + ring_size - 1) % ring_size }
   for step in 1..=ring_size {
     place = (from + step) % ring_size
-    if key.upper_ascii() == game.letter_at(place) { return place }
+    if key.upper_ascii() == shown.letter_at(place) { return place }
   }
 
   none
@@ -38,8 +39,8 @@ fn move_focus(event: KeyEvent, from: Place) {
 }
 
 fn label_of(place: Place) -> Text {
-  label = "{game.letter_at(place)}, {game.standing.oxen[place].title}"
-  if game.is_marked(place) { "{label}, moved" } else { label }
+  label = "{shown.letter_at(place)}, {shown.standing.oxen[place].title}"
+  if shown.is_marked(place) { "{label}, moved" } else { label }
 }
 
 pub view Places() {
@@ -82,7 +83,7 @@ pub view Places() {
         class.target={hand.drop_place == place}
         aria-label={label_of(place)}
         aria-pressed={hand.picked == place}
-        disabled={game.is_locked}
+        disabled={shown.is_locked}
         style.left="{percent(at.x)}%"
         style.top="{percent(at.y)}%"
         on.click={game.choose(place)}

@@ -1,12 +1,19 @@
 // The picture of the herd on the snow, with the wolves around it.
 import ./animals { CalfFigure, OxFigure, WolfFigure }
 import ./fairness { Pack }
-import ./game
 import ./geometry { Point, join_point, ring_radius, scene_size }
 import ./hand
 import ./herd { Ox, ring_size }
 import ./ribbons { Ribbons }
+import ./screen { Screen }
+import ./shown
 import ./wall { Join }
+
+table stamp_for(showing: Screen) -> Str? {
+  :looking(_)     => "LOOKING BACK"
+  :practice(_, _) => "PRACTICE"
+  else            => none
+}
 
 pub view Scene() {
   corner = -scene_size / 2.0
@@ -15,22 +22,18 @@ pub view Scene() {
     viewBox="{corner} {corner} {scene_size} {scene_size}"
     role="img"
     aria-label="The herd in its ring"
-    class.charged={game.has_charged}
-    class.dawn={game.is_dawn}
+    class.charged={shown.has_charged}
+    class.dawn={shown.is_dawn}
   >
     <Snow/>
-    if game.look is not none {
-      <text class="stamp" y="-118">
-        if game.is_viewing { "LOOKING BACK" } else { "PRACTICE" }
-      </text>
-    }
-    for pack in game.packs { <Trail pack={pack}/> }
-    <Ribbons readings={game.readings}/>
+    if stamp_for(screen.current) is some(stamp) { <text class="stamp" y="-118">{stamp}</text> }
+    for pack in shown.packs { <Trail pack={pack}/> }
+    <Ribbons readings={shown.readings}/>
     <Calves/>
 
     // The oxen are always drawn in the same order, so that each one glides to its new place.
     for ox in Ox.all key ox { <Adult ox={ox}/> }
-    for pack in game.packs { <Wolves key={game.wave_number} pack={pack}/> }
+    for pack in shown.packs { <Wolves key={shown.wave_number} pack={pack}/> }
     for join in 0..ring_size { <Strength join={join}/> }
     <Carried/>
   </svg>
@@ -56,9 +59,9 @@ view Snow() {
 }
 
 view Calves() {
-  safe = game.calves
+  safe = shown.calves
 
-  for calf in 0..game.journal_night.season.calves {
+  for calf in 0..screen.journal_night.season.calves {
     at = geometry.calf_point(calf, safe)
     <g class="calf" class.lost={calf >= safe} style.translate="{at.x}px {at.y}px">
       <g style.animation-delay="{calf * 170}ms"><CalfFigure/></g>
@@ -73,9 +76,9 @@ fn point_of(index: Int) -> Point {
 }
 
 view Adult(ox: Ox) {
-  index = game.standing.oxen.find(ox) else panic("an ox is missing")
+  index = shown.standing.oxen.find(ox) else panic("an ox is missing")
   is_picked = hand.picked == index
-  is_marked = index < ring_size and game.is_marked(index)
+  is_marked = index < ring_size and shown.is_marked(index)
   at = point_of(index)
 
   <g
@@ -96,7 +99,7 @@ view Adult(ox: Ox) {
 view Carried() {
   if hand.carried is some(carry) {
     <g class="carried" transform="translate({carry.to.x} {carry.to.y}) scale(1.1)">
-      <OxFigure letter={game.letter_at(carry.from)}/>
+      <OxFigure letter={shown.letter_at(carry.from)}/>
     </g>
   }
 }
@@ -109,7 +112,7 @@ view Trail(pack: Pack) {
 
   <path
     class="trail"
-    class.held={game.held.has(pack)}
+    class.held={shown.held.has(pack)}
     d="{edge} L{join_point(pack.join, ring_radius).pair()}Z"
   />
 }
@@ -122,7 +125,7 @@ view Wolves(pack: Pack) {
     <g class="pack" transform="translate({at.x} {at.y})">
       <g
         class="wolf"
-        class.held={game.held.has(pack)}
+        class.held={shown.held.has(pack)}
         data-join={pack.join}
         style.--run-x="{target.x - at.x}px"
         style.--run-y="{target.y - at.y}px"
@@ -137,13 +140,13 @@ view Wolves(pack: Pack) {
 // A join's strength. If it's under attack, this also shows the strength that it needs.
 view Strength(join: Join) {
   at = join_point(join, ring_radius + 6.0)
-  strength = game.strengths[join]
+  strength = shown.strengths[join]
 
   <g class="join" transform="translate({at.x} {at.y})">
-    if game.packs.first_where(it => it.join == join) is some(pack) {
+    if shown.packs.first_where(it => it.join == join) is some(pack) {
       <rect
         class="attacked"
-        class.held={game.held.has(pack)}
+        class.held={shown.held.has(pack)}
         x="-24"
         y="-15"
         width="48"

@@ -1,6 +1,8 @@
 // A few synthesized sounds, which stay off until the player asks for them.
 import browser
 import storage
+import ./shown
+import ./wave { Move }
 
 const pentatonic = [261.6, 293.7, 329.6, 392.0, 440.0, 523.3, 587.3, 659.3, 784.0, 880.0]
 
@@ -13,6 +15,10 @@ var audio: AudioContext? = none
 pub fn toggle() {
   @setting.set(not @is_on)
   chime(2)
+}
+
+pub fn after(move: Move) {
+  if move == :charge { charge(shown.wave.holds()) } else { chime(shown.readings.size) }
 }
 
 // The pitch glides through `pitches` at an even pace. Times are in seconds.
@@ -40,12 +46,12 @@ fn tone(pitches: [F64], delay: F64, length: F64) {
 }
 
 // A run of notes, which climbs one higher for each word in the ring.
-pub fn chime(words: Int) {
+fn chime(words: Int) {
   for step in 0..min(words + 1, pentatonic.size) { tone([pentatonic[step]], F64(step) * 0.06, 0.2) }
 }
 
 // A thud as the wolves hit the ring, and then a chord if it held or a howl if it didn't.
-pub fn charge(is_held: Bool) {
+fn charge(is_held: Bool) {
   tone([140.0, 50.0], 0.5, 0.25)
   if is_held {
     for pitch in [261.6, 329.6, 392.0] { tone([pitch], 0.75, 0.9) }

@@ -5,6 +5,7 @@ import ./game
 import ./hand
 import ./herd { Place, ring_size }
 import ./ribbons { hue_of }
+import ./shown
 import ./wall { Join, next_place }
 
 fn steps_apart(a: Join, b: Join) -> Int { min((a - b).abs(), ring_size - (a - b).abs()) }
@@ -17,18 +18,18 @@ fn first_place(packs: [Pack]) -> Place {
 }
 
 pub view Strip() {
-  live first = first_place(game.packs)
+  live first = first_place(shown.packs)
 
   <section class="card stack">
     <h2>"The ring, unrolled"</h2>
     <div class="strip">
       for step in 0..ring_size { <Tile place={(@first + step) % ring_size}/> }
     </div>
-    if game.readings.is_empty() {
+    if shown.readings.is_empty() {
       <p>"It spells no words yet."</p>
     } else {
       <ul aria-label="Words in the ring">
-        for reading in game.readings.sorted_by(it => (it.start - @first).floor_mod(ring_size))
+        for reading in shown.readings.sorted_by(it => (it.start - @first).floor_mod(ring_size))
             key reading {
           <li class="word" style.--hue="{hue_of(reading.word)}">{reading.word}</li>
         }
@@ -40,17 +41,17 @@ pub view Strip() {
 view Tile(place: Place) {
   <button
     class="plain"
-    class.moved={game.is_marked(place)}
+    class.moved={shown.is_marked(place)}
     aria-pressed={hand.picked == place}
-    disabled={game.is_locked}
+    disabled={shown.is_locked}
     on.click={game.choose(place)}
   >
-    {game.letter_at(place)}
+    {shown.letter_at(place)}
   </button>
-  if game.packs.first_where(it => it.join == place) is some(pack) {
+  if shown.packs.first_where(it => it.join == place) is some(pack) {
     <span
       class="threat"
-      class.held={game.held.has(pack)}
+      class.held={shown.held.has(pack)}
       role="img"
       aria-label={pack.wolves.with_noun("wolf", "wolves")}
     >

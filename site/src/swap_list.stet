@@ -1,24 +1,25 @@
 // The swaps that stand in the wave that's being planned or practised.
 import ./game
 import ./phrases
+import ./shown
 
 pub view SwapList() {
-  if not game.shown.swaps.is_empty() {
+  if not shown.wave.swaps.is_empty() {
     <ol class="made" aria-label="Swaps that stand">
-      for at, swap in game.shown.swaps key (at, swap) { <SwapRow at={at}/> }
+      for at, swap in shown.wave.swaps key (at, swap) { <SwapRow at={at}/> }
     </ol>
   }
 }
 
 fn take_back(at: Int) {
   game.play(:take_back(at))
-  Window.focus(if game.shown.swaps.is_empty() { "moves" } else { "take-back-0" })
+  Window.focus(if shown.wave.swaps.is_empty() { "moves" } else { "take-back-0" })
 }
 
 // The next row moves up under the pointer, so the second half of a double click is ignored.
 view SwapRow(at: Int) {
-  oxen = phrases.swap_name(game.shown, at)
-  is_blocked = not game.shown.can_take_back(at)
+  oxen = phrases.swap_name(shown.wave, at)
+  is_blocked = not shown.wave.can_take_back(at)
 
   <li>
     <div>
