@@ -11,8 +11,8 @@ li {
 
 li, small { color: white; }
 li.broken { background: var(--breaks); }
-button { flex: 1 0 auto; }
 .row { --gap: 0.4rem; }
+.row > :global(button) { flex: 1 0 auto; }
 
 p { display: flex; align-items: baseline; justify-content: space-between; margin: 0; }
 strong { font-family: var(--font-heading); font-size: 2.2rem; }

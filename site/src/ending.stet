@@ -3,15 +3,20 @@ import browser
 import router
 import widgets/toasts
 import ./copying { Copier }
+import ./focus
 import ./game
 import ./masthead
+import ./once_button { OnceButton }
 import ./phrases
 import ./saving
 
-fn replay() {
+fn play_again() {
   game.start(saving.tonight.season, saving.tonight.number)
-  Window.focus("place-0")
+  focus.move_to(focus.top_ox)
 }
+
+// Its button goes with the ending, so once the new night begins the focus can't return there.
+fn choose_another() { masthead.open(:new_night(focus.top_ox)) }
 
 pub view Ending() {
   // The result, once the browser has failed to copy it.
@@ -27,8 +32,8 @@ pub view Ending() {
     } else {
       toasts.show("This browser wouldn't copy it.", kind: :error)
       @uncopied = lines
-      Window.focus("uncopied")
-      Window.scroll_into_view("uncopied")
+      focus.move_to(:uncopied)
+      Window.scroll_into_view(focus.id(:uncopied))
     }
   }
 
@@ -47,20 +52,14 @@ pub view Ending() {
   if @uncopied is some(lines) {
     <label>
       "Select these lines to copy them yourself"
-      <textarea id="uncopied" readonly rows="6" value={lines}></textarea>
+      <textarea id={focus.id(:uncopied)} readonly rows="6" value={lines}></textarea>
     </label>
   }
   <div class="row">
-    <button on.click={if event.click_count < 2 { replay() }}>
-      "Replay"
-    </button>
+    <OnceButton on.press={play_again()}>"Replay"</OnceButton>
     <button on.click={copy_result()}>"Copy result"</button>
-    <button
-      id="go-on"
-      class="primary"
-      on.click={if event.click_count < 2 { masthead.open(:another_night) }}
-    >
+    <OnceButton id={focus.id(:another_night)} class="primary" on.press={choose_another()}>
       "Another night"
-    </button>
+    </OnceButton>
   </div>
 }

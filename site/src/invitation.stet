@@ -1,15 +1,17 @@
 // The card that a friend's link opens.
+import ./focus
 import ./game
 import ./link { Invitation }
 import ./looking
 import ./masthead
 import ./new_night { GivingUp }
 import ./night { Night }
+import ./once_button { OnceButton }
 import ./phrases
 
 fn accept(invitation: Invitation) {
   game.start(invitation.season, invitation.number)
-  Window.focus("place-0")
+  focus.move_to(focus.top_ox)
 }
 
 pub view Card(invitation: Invitation) {
@@ -18,11 +20,7 @@ pub view Card(invitation: Invitation) {
     <h2 tabindex="-1" autofocus>"{invitation.season.title} · night {invitation.number}"</h2>
     if invitation.played is some(played) { <Result played={played}/> }
     <GivingUp/>
-
-    // The card can appear under the pointer, so the second half of a double click is ignored.
-    <button class="primary" on.click={if event.click_count < 2 { accept(invitation) }}>
-      "Play this night"
-    </button>
+    <OnceButton class="primary" on.press={accept(invitation)}>"Play this night"</OnceButton>
     if invitation.played is not none {
       <button on.click={masthead.open(:journal)}>"See how it went"</button>
     }

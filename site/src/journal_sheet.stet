@@ -1,6 +1,7 @@
 // The dialog that lists a night's waves.
 import extra/data_table
 import widgets/dialog
+import ./focus
 import ./journal { Entry }
 import ./phrases
 import ./screen
@@ -20,7 +21,7 @@ pub lazy view JournalSheet(on.close) {
   fn choose(number: Int) {
     screen.look_at(number)
     on.close()
-    Window.focus("banner")
+    focus.move_to(:banner)
   }
 
   <dialog.Dialog aria-label={@title} on.close={on.close()}>

@@ -1,5 +1,6 @@
 // The cards that take the place of the night's own while a wave is looked back at.
 import widgets/tabs
+import ./focus
 import ./journal { Look, Viewpoint }
 import ./panel { Packs, TryAgain }
 import ./phrases
@@ -8,7 +9,7 @@ import ./shown
 
 pub fn leave() {
   screen.back_to_night()
-  Window.focus("journal")
+  focus.move_to(:journal)
 }
 
 // The button lies where the tally does, so a double click can't go on to make a move in the night.
@@ -17,7 +18,7 @@ pub view Banner(look: Look) {
   whose = if screen.is_friends { "a friend's " } else { "" }
 
   <section class="banner card">
-    <h2 id="banner" tabindex="-1">"{doing} {whose}wave {look.number}"</h2>
+    <h2 id={focus.id(:banner)} tabindex="-1">"{doing} {whose}wave {look.number}"</h2>
     <button class="small" on.click={leave()}>"Back to the night"</button>
   </section>
 }

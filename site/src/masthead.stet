@@ -1,6 +1,7 @@
 // The title, and the buttons that open each dialog.
 import icons { Icon }
 import ./address
+import ./focus { Spot }
 import ./help { Help }
 import ./journal_sheet { JournalSheet }
 import ./new_night { NewNight }
@@ -9,7 +10,9 @@ import ./screen
 import ./sound
 import ./word_finder { WordFinder }
 
-pub type Sheet = help | words | journal | new_night | another_night
+// A dialog gives the focus back to the button that opened it, unless a night begins and
+// `focus_after` names another spot.
+pub type Sheet = help | words | journal | new_night(focus_after: Spot?)
 
 var showing: Sheet? = none
 
@@ -31,11 +34,11 @@ pub view Masthead() {
     <button class="small" on.click={open(:help)}><Icon name={icons.book_open}/>"Rules"</button>
     <button class="small" on.click={open(:words)}><Icon name={icons.search}/>"Words"</button>
     if not screen.is_card {
-      <button id="journal" class="small" on.click={open(:journal)}>
+      <button id={focus.id(:journal)} class="small" on.click={open(:journal)}>
         <Icon name={icons.notebook_text}/>"Journal"
       </button>
     }
-    <button class="small" on.click={open(:new_night)}>
+    <button class="small" on.click={open(:new_night(none))}>
       <Icon name={icons.moon_star}/>"New night"
     </button>
     <button
@@ -58,9 +61,10 @@ pub view Masthead() {
       :help => <Help on.close={@showing = none}/>
       :words => <WordFinder on.close={@showing = none}/>
       :journal => <JournalSheet on.close={@showing = none}/>
-      :new_night => <NewNight on.close={@showing = none}/>
-      // The button that opened this goes with the ending, so the focus can't return to it.
-      :another_night => <NewNight on.close={@showing = none} on.begin={Window.focus("place-0")}/>
+      :new_night(focus_after) => <NewNight
+        on.close={@showing = none}
+        on.begin={if focus_after is some(spot) { focus.move_to(spot) }}
+      />
     }
   }
 }

@@ -4,9 +4,11 @@ import widgets/dialog
 import ./address
 import ./ending { Ending }
 import ./fairness { Pack, max_swaps }
+import ./focus
 import ./game
 import ./hand
 import ./journal { Practice }
+import ./once_button { OnceButton }
 import ./phrases { Tense }
 import ./saving
 import ./screen
@@ -87,7 +89,7 @@ action charge() {
   }
 
   game.play(:charge)
-  Window.focus("go-on")
+  focus.move_to(if saving.tonight.is_over() { :another_night } else { :next_wave })
 }
 
 // If another tab moves on, or a link is opened, the question would be about a ring that's gone.
@@ -99,10 +101,9 @@ task withdraw_question {
 
 fn ask_for_hint() {
   game.ask_for_hint()
-  if not saving.tonight.can_hint() { Window.focus("moves") }
+  if not saving.tonight.can_hint() { focus.move_to(:moves) }
 }
 
-// Some buttons change under the pointer, so the second half of a double click is ignored.
 view Planning() {
   if saving.tonight.help == :words {
     <p class="hint">
@@ -118,15 +119,10 @@ view Planning() {
     }
   </div>
   <Moves>
-    <button
-      disabled={not saving.tonight.can_hint()}
-      on.click={if event.click_count < 2 { ask_for_hint() }}
-    >
+    <OnceButton disabled={not saving.tonight.can_hint()} on.press={ask_for_hint()}>
       <Icon name={icons.lightbulb}/>{phrases.hint_label(saving.tonight)}
-    </button>
-    <button class="primary" on.click={if event.click_count < 2 { charge() }}>
-      "Stand firm"
-    </button>
+    </OnceButton>
+    <OnceButton class="primary" on.press={charge()}>"Stand firm"</OnceButton>
   </Moves>
 }
 
@@ -134,7 +130,7 @@ view Planning() {
 // goes while it has the focus, as it does with the keys for Undo, this group gets it. So it does
 // when Undo or Hint is pressed for the last time, since a disabled button can't keep the focus.
 view Moves(children: view()) {
-  <div id="moves" class="stack" role="group" aria-label="Your moves" tabindex="-1">
+  <div id={focus.id(:moves)} class="stack" role="group" aria-label="Your moves" tabindex="-1">
     <div class="row"><Undo/>children()</div>
     <SwapList/>
   </div>
@@ -142,7 +138,7 @@ view Moves(children: view()) {
 
 fn undo() {
   game.play(:undo)
-  if shown.wave.swaps.is_empty() { Window.focus("moves") }
+  if shown.wave.swaps.is_empty() { focus.move_to(:moves) }
 }
 
 view Undo() {
@@ -153,7 +149,7 @@ view Undo() {
 
 fn go_on() {
   game.next_wave()
-  Window.focus("place-0")
+  focus.move_to(focus.top_ox)
 }
 
 view Lesson() {
@@ -162,15 +158,13 @@ view Lesson() {
 
 view Aftermath() {
   <Lesson/>
-  <button id="go-on" class="primary" on.click={if event.click_count < 2 { go_on() }}>
-    "Next wave"
-  </button>
+  <OnceButton id={focus.id(:next_wave)} class="primary" on.press={go_on()}>"Next wave"</OnceButton>
 }
 
 // Nothing is at stake in practice, so Stand firm asks no question.
 fn charge_in_practice() {
   game.play(:charge)
-  Window.focus("try-again")
+  focus.move_to(:try_again)
 }
 
 pub view PracticeTurn(practice: Practice) {
@@ -185,29 +179,25 @@ pub view PracticeTurn(practice: Practice) {
       <TryAgain/>
     } else {
       <Moves>
-        <button class="primary" on.click={if event.click_count < 2 { charge_in_practice() }}>
-          "Stand firm"
-        </button>
+        <OnceButton class="primary" on.press={charge_in_practice()}>"Stand firm"</OnceButton>
       </Moves>
     }
-    <button on.click={if event.click_count < 2 { stop_practising() }}>
-      "Stop practising"
-    </button>
+    <OnceButton on.press={stop_practising()}>"Stop practising"</OnceButton>
   </section>
 }
 
 fn stop_practising() {
   screen.look_from(:played)
-  Window.focus("banner")
+  focus.move_to(:banner)
 }
 
 fn try_again() {
   screen.start_practice()
-  Window.focus("place-0")
+  focus.move_to(focus.top_ox)
 }
 
 pub view TryAgain() {
-  <button id="try-again" class="primary" on.click={if event.click_count < 2 { try_again() }}>
+  <OnceButton id={focus.id(:try_again)} class="primary" on.press={try_again()}>
     "Try again"
-  </button>
+  </OnceButton>
 }

@@ -2,6 +2,7 @@
 // oxen move, so the keyboard always goes round them clockwise.
 import page
 import extra/sortable/dragging
+import ./focus
 import ./game
 import ./geometry { Point, scene_size }
 import ./hand
@@ -35,7 +36,7 @@ fn move_focus(event: KeyEvent, from: Place) {
   if event.ctrl or event.meta or event.alt { return }
   place = place_for_key(event.key, from) else return
   event.prevent_default()
-  Window.focus("place-{place}")
+  focus.move_to(:ox(place))
 }
 
 fn label_of(place: Place) -> Text {
@@ -78,7 +79,7 @@ pub view Places() {
     for place in 0..ring_size {
       at = geometry.place_point(place)
       <button
-        id="place-{place}"
+        id={focus.id(:ox(place))}
         class="plain"
         class.target={hand.drop_place == place}
         aria-label={label_of(place)}

@@ -1,5 +1,7 @@
 // The swaps that stand in the wave that's being planned or practised.
+import ./focus
 import ./game
+import ./once_button { OnceButton }
 import ./phrases
 import ./shown
 
@@ -13,10 +15,9 @@ pub view SwapList() {
 
 fn take_back(at: Int) {
   game.play(:take_back(at))
-  Window.focus(if shown.wave.swaps.is_empty() { "moves" } else { "take-back-0" })
+  focus.move_to(if shown.wave.swaps.is_empty() { :moves } else { :take_back(0) })
 }
 
-// The next row moves up under the pointer, so the second half of a double click is ignored.
 view SwapRow(at: Int) {
   oxen = phrases.swap_name(shown.wave, at)
   is_blocked = not shown.wave.can_take_back(at)
@@ -28,13 +29,13 @@ view SwapRow(at: Int) {
         <small>"The second swap moved one of them again. Take that back first."</small>
       }
     </div>
-    <button
-      id="take-back-{at}"
+    <OnceButton
+      id={focus.id(:take_back(at))}
       aria-label="Take back swap {at + 1}, {oxen}"
       disabled={is_blocked}
-      on.click={if event.click_count < 2 { take_back(at) }}
+      on.press={take_back(at)}
     >
       "Take back"
-    </button>
+    </OnceButton>
   </li>
 }
