@@ -6,14 +6,16 @@ import ./invitation { Card }
 import ./keys
 import ./looking { Banner, LookingBack }
 import ./masthead { Masthead }
-import ./panel { PracticeTurn, Tally, Turn }
+import ./night_turn { NightTurn }
 import ./places { Places }
+import ./practice { PracticeTurn }
 import ./scene { Scene }
 import ./screen
 import ./shown
 import ./sky { Sky }
 import ./sound
 import ./strip { Strip }
+import ./tally { Tally }
 
 with Copier = BrowserCopier {}
 
@@ -51,7 +53,7 @@ view Board() {
     match screen.current {
       :looking(look) => <LookingBack look={look}/>
       :practice(_, practice) => <PracticeTurn practice={practice}/>
-      :night | :card(_) => <Turn/>
+      :night | :card(_) => <NightTurn/>
     }
   </div>
 }

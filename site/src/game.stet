@@ -28,19 +28,6 @@ fn play_tonight(move: Move) -> Bool {
   saving.play(move)
 }
 
-// How often the player has asked for a hint that wasn't needed, since the night last changed.
-pub var needless_hints = 0
-
-task forget_needless_hints {
-  restart on saving.tonight
-
-  @needless_hints = 0
-}
-
-pub fn ask_for_hint() {
-  if saving.tonight.is_hint_needless() { @needless_hints += 1 } else { play(:hint) }
-}
-
 pub fn next_wave() {
   address.forget_link()
   saving.next_wave()

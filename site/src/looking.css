@@ -13,7 +13,6 @@
 
 .stack { --gap: 0.7rem; }
 p { margin: 0; }
-.lesson { color: var(--pale); }
 
 /* The strip's height changes with its words, so it goes below, and the tabs keep still. */
 .views { order: -1; }

@@ -2,10 +2,12 @@
 import widgets/tabs
 import ./focus
 import ./journal { Look, Viewpoint }
-import ./panel { Packs, TryAgain }
+import ./pack_list { PackList }
 import ./phrases
+import ./practice { TryAgain }
 import ./screen
 import ./shown
+import ./turn { Lesson }
 
 pub fn leave() {
   screen.back_to_night()
@@ -39,8 +41,8 @@ pub view LookingBack(look: Look) {
         "A wall of {shown.strengths.sum()}."
         if look.viewpoint != :opened { " {phrases.swaps_made(shown.wave)}" }
       </p>
-      <Packs tense={if look.viewpoint == :played { :did } else { :would }}/>
-      if look.viewpoint == :played { <p class="lesson">{phrases.lesson(look.played)}</p> }
+      <PackList tense={if look.viewpoint == :played { :did } else { :would }}/>
+      if look.viewpoint == :played { <Lesson/> }
     </tabs.Panel>
     <TryAgain/>
     if screen.is_friends {

@@ -1,4 +1,5 @@
 import test_tabs { BrowserTab, css, open_tab }
+import ./fairness { max_swaps }
 import ./herd { Swap }
 import ./night { Night, Stage }
 import ./search
