@@ -16,6 +16,7 @@ fn pack_rows(tab: BrowserTab) -> Text {
   tab.texts(css(".packs :is(b, span, small, em)")).join(" / ")
 }
 
+// README.md walks a newcomer through this wave.
 test "a join that holds scores, and its oxen rest while the next in line step out" {
   tab = open_tab("/")
   expect tally(tab) == ["1 of 5", "3", "14", "0"] and tab.is_disabled("Undo")
